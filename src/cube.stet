@@ -27,6 +27,7 @@ pub fn Cube.is_clean(self) -> Bool { self == Cube {} }
 pub fn Cube.tipped(self, direction: Direction) -> Cube {
   // Each face's paint goes where a rigid turn in space takes that face.
   claim every normal in normals { result.facing(turned(normal, direction)) == @facing(normal) }
+  claim every paint: Paint { result.amount(paint) == @amount(paint) }
 
   match direction {
     :north => Cube { ..self, bottom: @north, south: @bottom, top: @south, north: @top }
@@ -36,7 +37,21 @@ pub fn Cube.tipped(self, direction: Direction) -> Cube {
   }
 }
 
-// A real cube, in vectors, for the claim above. x points east, y south and z up.
+// Counts the faces that have this paint.
+pub spec fn Cube.amount(self, paint: Paint) -> Int {
+  one_if(@top == paint)
+    + one_if(@bottom == paint)
+    + one_if(@north == paint)
+    + one_if(@east == paint)
+    + one_if(@south == paint)
+    + one_if(@west == paint)
+}
+
+pub spec fn one_if(holds: Bool) -> Int {
+  if holds { 1 } else { 0 }
+}
+
+// A real cube, in vectors, for the claim on `tipped`. x points east, y south and z up.
 const normals = [(0, 0, 1), (0, 0, -1), (0, -1, 0), (1, 0, 0), (0, 1, 0), (-1, 0, 0)]
 
 // The paint on the face that points along this vector.

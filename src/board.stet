@@ -1,0 +1,41 @@
+// The cube on its floor, and what a roll does to both.
+import ./cube { Cube, Direction, Paint }
+import ./floor { Floor, Spot }
+
+pub data Board { floor: Floor, cube: Cube, spot: Spot } where floor.has(spot)
+
+// Returns the board after one roll, or none if the cube would fall off the floor.
+pub fn Board.rolled(self, direction: Direction) -> Board? {
+  claim (result is not none) == @floor.has(@spot.toward(direction))
+
+  // The face that lands trades paint with its tile. The other faces and tiles keep theirs.
+  claim if result is some(next) {
+    next.spot == @spot.toward(direction)
+      and next.cube == Cube { ..@cube.tipped(direction), bottom: @floor.paint_at(next.spot) }
+      and next.floor.paint_at(next.spot) == @cube.tipped(direction).bottom
+      and (next.floor.columns, next.floor.rows) == (@floor.columns, @floor.rows)
+      and every other: Spot {
+        if @floor.has(other) and other != next.spot {
+          next.floor.paint_at(other) == @floor.paint_at(other)
+        }
+      }
+  }
+
+  // No paint is made or lost.
+  claim if result is some(next) {
+    every paint: Paint { next.amount(paint) == @amount(paint) }
+  }
+
+  spot = @spot.toward(direction)
+  if not @floor.has(spot) { return none }
+
+  tipped = @cube.tipped(direction)
+  Board {
+    floor: @floor.painted(spot, tipped.bottom),
+    cube: Cube { ..tipped, bottom: @floor.paint_at(spot) },
+    spot,
+  }
+}
+
+// Counts the tiles and the faces that have this paint.
+spec fn Board.amount(self, paint: Paint) -> Int { @floor.amount(paint) + @cube.amount(paint) }

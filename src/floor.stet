@@ -1,0 +1,66 @@
+// A small tiled floor. The pattern that a player has to match is a Floor too.
+import ./cube { Direction, Paint, one_if }
+
+const max_side = 4
+const max_tiles = max_side * max_side
+
+pub type Side = Int where 2 <= it <= max_side
+
+// A tile's place, counted from the top left. It may be off the floor.
+pub data Spot { column: Int, row: Int }
+
+pub fn Spot.toward(self, direction: Direction) -> Spot {
+  Spot { column: @column + direction.columns, row: @row + direction.rows }
+}
+
+// The tiles are in an array, so that the search can copy a floor without allocating. A floor that's
+// smaller than the array leaves the rest of it unused.
+pub type Floor { pub readonly columns: Side, pub readonly rows: Side, tiles: [Paint?; max_tiles] }
+  // There's no paint out of sight, so two floors that look alike are equal.
+  claim every at in 0..max_tiles {
+    if at % max_side >= @columns or at / max_side >= @rows { @tiles[at] is none }
+  }
+
+pub fn Floor.bare(columns: Side, rows: Side) -> Floor {
+  Floor { columns, rows, tiles: [none; max_tiles] }
+}
+
+pub fn Floor.has(self, spot: Spot) -> Bool { 0 <= spot.column < @columns and 0 <= spot.row < @rows }
+
+// Lists the tiles in reading order.
+pub fn Floor.spots(self) -> List<Spot> {
+  List.filled_by(@columns * @rows, at => Spot { column: at % @columns, row: at / @columns })
+}
+
+pub fn Floor.paint_at(self, spot: Spot) -> Paint? {
+  require @has(spot)
+
+  @tiles[spot.row * max_side + spot.column]
+}
+
+// Returns this floor with one tile changed.
+pub fn Floor.painted(self, spot: Spot, paint: Paint?) -> Floor {
+  require @has(spot)
+
+  claim every color: Paint {
+    result.amount(color) + one_if(@paint_at(spot) == color)
+      == @amount(color) + one_if(paint == color)
+  }
+
+  var tiles = @tiles
+  tiles[spot.row * max_side + spot.column] = paint
+  Floor { ..self, tiles }
+}
+
+// Counts the tiles that don't match the pattern.
+pub fn Floor.mismatches(self, pattern: Floor) -> Int {
+  var count = 0
+  for at in 0..max_tiles {
+    if @tiles[at] != pattern.tiles[at] { count += 1 }
+  }
+
+  count
+}
+
+// Counts the tiles that have this paint.
+pub spec fn Floor.amount(self, paint: Paint) -> Int { @tiles.count(tile => tile == paint) }
