@@ -37,5 +37,16 @@ pub fn Board.rolled(self, direction: Direction) -> Board? {
   }
 }
 
+// The board after a route's rolls, or none if the route leaves the floor.
+pub spec fn Board.after(self, route: [Direction]) -> Board? {
+  first = route.first() else return self
+  (try @rolled(first)).after(route[1..])
+}
+
+// Whether a route stays on the floor and leaves the pattern there.
+pub spec fn Board.is_won_by(self, route: [Direction], pattern: Floor) -> Bool {
+  @after(route) is some(end) and end.floor == pattern
+}
+
 // Counts the tiles and the faces that have this paint.
 spec fn Board.amount(self, paint: Paint) -> Int { @floor.amount(paint) + @cube.amount(paint) }

@@ -1,3 +1,4 @@
+import ./model
 import ./sketch { board_of, floor_of }
 
 test "a clean face lifts a color" {
@@ -27,4 +28,17 @@ test "the cube can't roll off any edge" {
 test "a mismatch is a missing paint, an extra one or the wrong one" {
   expect floor_of("r.b/y..").mismatches(floor_of("r.b/y..")) == 0
   expect floor_of("r.b/y..").mismatches(floor_of(".ry/y..")) == 3
+}
+
+test "any route agrees with a numbered die" (faces: Cube, route: List<Direction>) {
+  var real = board_of("r..b/.y../b.r.", 1, 1, faces), plain = model.model_of(real)
+  for direction in route {
+    next = real.rolled(direction)
+    expect plain.roll(direction.columns, direction.rows) == (next is not none)
+    real = next else real
+
+    seen = model.model_of(real)
+    expect (seen.tiles, seen.pointing(), seen.x, seen.y)
+      == (plain.tiles, plain.pointing(), plain.x, plain.y)
+  }
 }

@@ -54,12 +54,49 @@ pub fn Floor.painted(self, spot: Spot, paint: Paint?) -> Floor {
 
 // Counts the tiles that don't match the pattern.
 pub fn Floor.mismatches(self, pattern: Floor) -> Int {
+  claim result == @distance(pattern)
+
   var count = 0
   for at in 0..max_tiles {
+    invariant count == differences(@tiles, pattern.tiles, at)
+
     if @tiles[at] != pattern.tiles[at] { count += 1 }
   }
 
   count
+}
+
+pub spec fn Floor.distance(self, other: Floor) -> Int {
+  differences(@tiles, other.tiles, max_tiles)
+}
+
+// Counts the positions before `end` at which two lists differ.
+spec fn differences(a: [Paint?], b: [Paint?], end: Int) -> Int {
+  if end <= 0 {
+    0
+  } else {
+    differences(a, b, end - 1) + one_if(a.get(end - 1) != b.get(end - 1))
+  }
+}
+
+pub proof fn no_distance_to_itself(floor: Floor) { claim floor.distance(floor) == 0 }
+
+pub proof fn one_tile_mends_one_mismatch(floor: Floor, spot: Spot, paint: Paint?, pattern: Floor) {
+  require floor.has(spot)
+  claim floor.distance(pattern) <= floor.painted(spot, paint).distance(pattern) + 1
+
+  one_change(
+    floor.tiles,
+    floor.painted(spot, paint).tiles,
+    pattern.tiles,
+    spot.row * max_side + spot.column,
+    max_tiles,
+  )
+}
+
+proof fn one_change(a: [Paint?], b: [Paint?], c: [Paint?], changed: Int, end: Int) {
+  require a.size == b.size, every at in 0..a.size { at == changed or a[at] == b[at] }
+  claim differences(a, c, end) <= differences(b, c, end) + one_if(changed < end)
 }
 
 // Counts the tiles that have this paint.

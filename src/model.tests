@@ -1,0 +1,67 @@
+// A slow, plain version of the game, written from the spec's words. It shares no logic with the
+// real one: its cube is a die with numbered faces, and its search is breadth first.
+import ./board { Board }
+import ./cube { Paint }
+import ./floor { Floor }
+
+// `die` has the numbers of the faces that point up, north and east. Opposite faces add up to 5.
+pub data Model {
+  tiles: List<List<Paint?>>,
+  faces: [Paint?; 6],
+  die: (Int, Int, Int),
+  x: Int,
+  y: Int,
+}
+
+pub fn grid_of(tiled: Floor) -> List<List<Paint?>> {
+  tiled.spots().map(spot => tiled.paint_at(spot)).chunks(tiled.columns).map(line => copy line)
+}
+
+pub fn model_of(real: Board) -> Model {
+  c = real.cube
+  faces = [c.top, c.north, c.east, c.west, c.south, c.bottom]
+  Model { tiles: grid_of(real.floor), faces, die: (0, 1, 2), x: real.spot.column, y: real.spot.row }
+}
+
+// The paint that points up, north, east, west, south and down.
+pub fn Model.pointing(self) -> [Paint?; 6] {
+  (up, north, east) = @die
+  [@faces[up], @faces[north], @faces[east], @faces[5 - east], @faces[5 - north], @faces[5 - up]]
+}
+
+// Returns false, and changes nothing, at the floor's edge.
+pub fn Model.roll(edit self, dx: Int, dy: Int) -> Bool {
+  if not (0 <= @y + dy < @tiles.size and 0 <= @x + dx < @tiles[0].size) { return false }
+  @x += dx
+  @y += dy
+  (up, north, east) = @die
+  @die = match (dx, dy) {
+    (0, -1) => (5 - north, up, east)
+    (0, 1) => (north, 5 - up, east)
+    (1, 0) => (5 - east, north, up)
+    else => (east, north, 5 - up)
+  }
+
+  swap(edit @faces[5 - @die.0], edit @tiles[@y][@x])
+  true
+}
+
+pub fn fewest_moves(start: Board, pattern: Floor, max_moves: Int) -> Int? {
+  goal = grid_of(pattern)
+  var frontier: List<Model> = [model_of(start)]
+  for moves in 0..=max_moves {
+    if frontier.any(state => state.tiles == goal) { return moves }
+    if moves == max_moves { break }
+    var reached = Set<Model>()
+    for state in frontier {
+      for (dx, dy) in [(0, -1), (0, 1), (1, 0), (-1, 0)] {
+        var next = copy state
+        if next.roll(dx, dy) { reached.add(next) }
+      }
+    }
+
+    frontier = reached.keys()
+  }
+
+  none
+}

@@ -1,0 +1,82 @@
+// Finds the fewest moves that turn a floor into a pattern.
+//
+// The search is depth first, with a budget of moves that grows by one until a route fits it. It
+// keeps no table of boards, so it needs next to no memory.
+import ./board { Board }
+import ./cube { Direction }
+import ./floor { Floor }
+
+// Returns a shortest route that makes the pattern, or none if that takes more than `max_moves`.
+pub fn shortest_route(start: Board, pattern: Floor, max_moves: Size) -> List<Direction>? {
+  claim if result is some(route) {
+    start.is_won_by(route, pattern)
+      and route.size <= max_moves
+      and needs_at_least(start, pattern, route.size)
+  }
+
+  claim if result is none { needs_at_least(start, pattern, max_moves + 1) }
+
+  var budget = 0
+  while budget <= max_moves {
+    invariant needs_at_least(start, pattern, budget)
+
+    if route_within(start, pattern, budget) is some(route) { return route }
+    budget += 1
+  }
+
+  none
+}
+
+// Whether every route that makes the pattern has at least this many moves.
+pub spec fn needs_at_least(start: Board, pattern: Floor, moves: Int) -> Bool {
+  every route: List<Direction> {
+    if start.is_won_by(route, pattern) { route.size >= moves }
+  }
+}
+
+fn route_within(start: Board, pattern: Floor, budget: Int) -> List<Direction>? {
+  require budget >= 0
+
+  claim if result is some(route) { start.is_won_by(route, pattern) and route.size <= budget }
+  claim if result is none { needs_at_least(start, pattern, budget + 1) }
+
+  // A roll changes one tile at most, so there's no hope if more are wrong than there are moves.
+  if start.floor.mismatches(pattern) > budget {
+    prove every route: List<Direction> {
+      if start.is_won_by(route, pattern) { route.size >= start.floor.distance(pattern) }
+    } by {
+      each_mismatch_takes_a_move(start, route, pattern)
+    }
+
+    return none
+  }
+
+  if start.floor == pattern { return [] }
+  if budget == 0 { return none }
+
+  for at, direction in Direction.all {
+    invariant every tried in Direction.all[..at] {
+      if start.rolled(tried) is some(next) { needs_at_least(next, pattern, budget) }
+    }
+
+    next = start.rolled(direction) else continue
+    if route_within(next, pattern, budget - 1) is some(rest) { return [direction] + rest }
+  }
+
+  none
+}
+
+proof fn each_mismatch_takes_a_move(start: Board, route: [Direction], pattern: Floor) {
+  claim if start.is_won_by(route, pattern) { route.size >= start.floor.distance(pattern) }
+
+  floor.no_distance_to_itself(pattern)
+  if route.first() is some(first) and start.rolled(first) is some(next) {
+    floor.one_tile_mends_one_mismatch(
+      start.floor,
+      next.spot,
+      start.cube.tipped(first).bottom,
+      pattern,
+    )
+    each_mismatch_takes_a_move(next, route[1..], pattern)
+  }
+}
