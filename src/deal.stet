@@ -1,0 +1,88 @@
+// The levels, and how a puzzle is made up for one. Nothing here has to be right for a puzzle to be
+// fair: this module only proposes floors, and the search accepts one and sets its par.
+import random { Rng }
+import ./board { Board }
+import ./cube { Cube, Direction, Paint }
+import ./floor { Floor, Side, Spot }
+import ./puzzle { Puzzle }
+
+// A stroke paints a tile of the pattern and its mirror image, which may be the same tile.
+pub table Level | columns: Side | rows: Side | colors: Size | strokes: Size | min_par: Size
+    | max_par: Size {
+  one   | 3 | 3 | 1 | 1 | 4  | 4
+  two   | 3 | 3 | 1 | 2 | 5  | 6
+  three | 3 | 3 | 2 | 2 | 6  | 7
+  four  | 4 | 3 | 2 | 2 | 7  | 8
+  five  | 4 | 3 | 3 | 3 | 8  | 9
+  six   | 4 | 4 | 2 | 2 | 9  | 10
+  seven | 4 | 4 | 2 | 3 | 10 | 11
+  eight | 4 | 4 | 3 | 3 | 11 | 12
+  nine  | 4 | 4 | 3 | 4 | 13 | 14
+}
+
+pub fn Level.number(self) -> Int { Int(self) + 1 }
+
+// The last level goes on for as long as the player likes.
+pub fn Level.next(self) -> Level { Level.all.get(Int(self) + 1) else self }
+
+type Symmetry = left_right | top_bottom | half_turn
+
+pub fn deal(level: Level, edit rng: Rng) -> Puzzle {
+  claim level.min_par <= result.par() <= level.max_par
+
+  // The pattern stays the same for a while, or those that are easy to scramble would crowd out the
+  // rest. It can't stay for good, since it may have no scramble with this level's par.
+  loop {
+    pattern = random_pattern(level, edit rng)
+    for _ in 0..scrambles_per_pattern {
+      start = scramble(pattern, level.max_par, edit rng) else continue
+      found = Puzzle.solved_within(start, pattern, level.max_par) else continue
+      if found.par() >= level.min_par { return found }
+    }
+  }
+}
+
+const scrambles_per_pattern = 1000
+
+// A symmetric pattern looks as if it was meant, and is easy to keep in mind.
+fn random_pattern(level: Level, edit rng: Rng) -> Floor {
+  symmetry = pick(Symmetry.all, edit rng)
+  paints = rng.sample(Paint.all, level.colors)
+  var pattern = Floor.bare(level.columns, level.rows)
+  for stroke in 0..level.strokes {
+    spot = pick(pattern.spots().filter(each => pattern.paint_at(each) is none), edit rng)
+    paint = paints[stroke % paints.size]
+    pattern = pattern.painted(spot, paint).painted(mirrored(spot, symmetry, pattern), paint)
+  }
+
+  pattern
+}
+
+fn mirrored(spot: Spot, symmetry: Symmetry, within: Floor) -> Spot {
+  (column, row) = (within.columns - 1 - spot.column, within.rows - 1 - spot.row)
+  match symmetry {
+    :left_right => Spot { ..spot, column }
+    :top_bottom => Spot { ..spot, row }
+    :half_turn => Spot { column, row }
+  }
+}
+
+// Spoils the pattern by rolling a clean cube over it. If the cube ends up clean, landing on the
+// same tiles in the opposite order puts the paint back, so one more step leaves it where that route
+// starts. Returns none unless the cube is then clean and on a bare tile, as a puzzle starts.
+fn scramble(pattern: Floor, moves: Size, edit rng: Rng) -> Board? {
+  var walked = Board { floor: pattern, cube: Cube {}, spot: pick(pattern.spots(), edit rng) }
+  for _ in 0..moves { walked = random_roll(walked, edit rng) }
+
+  spot = random_roll(walked, edit rng).spot
+  if not walked.cube.is_clean() or walked.floor.paint_at(spot) is not none { return none }
+  Board { ..walked, spot }
+}
+
+fn random_roll(from: Board, edit rng: Rng) -> Board {
+  pick(Direction.all.filter_map(direction => from.rolled(direction)), edit rng)
+}
+
+fn pick<T: Copy>(choices: [T], edit rng: Rng) -> T {
+  rng.choice(choices) else panic("a level leaves nothing to choose from")
+}

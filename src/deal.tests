@@ -1,0 +1,38 @@
+import ./model
+
+fn dealt(level: Level, seed: Int) -> Puzzle {
+  var rng = random.new(seed)
+  deal(level, edit rng)
+}
+
+fn paints_on(tiled: Floor) -> List<Int> {
+  Paint.all.map(paint => tiled.spots().count(spot => tiled.paint_at(spot) == paint))
+}
+
+test "a puzzle starts with a clean cube on a bare tile, and has its level's size and colors" (
+  seed: Int,
+) {
+  level = each(Level.all)
+  Puzzle { start, pattern, .. } = dealt(level, seed)
+  expect start.cube == Cube {} and start.floor.paint_at(start.spot) is none
+  expect (pattern.columns, pattern.rows) == (level.columns, level.rows)
+  expect paints_on(start.floor) == paints_on(pattern)
+  expect paints_on(pattern).count(tiles => tiles > 0) == level.colors
+}
+
+test "par is what a breadth-first search finds" (seed: Int) {
+  found = dealt(each(Level.one, :two, :three, :four), seed)
+  expect model.fewest_moves(found.start, found.pattern, found.par()) == found.par()
+}
+
+test "the same seed deals the same puzzle, and other seeds deal others" {
+  expect dealt(:five, 1).start == dealt(:five, 1).start
+  expect Set.of(range_of(20).map(seed => dealt(:five, seed).start)).size == 20
+}
+
+fn range_of(count: Size) -> List<Int> { List.filled_by(count, at => at) }
+
+test "each level is at least as long as the one before, and the last repeats" {
+  for level in Level.all { expect level.next().min_par >= level.min_par }
+  expect Level.one.next() == :two and Level.nine.next() == :nine
+}
