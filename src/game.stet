@@ -1,0 +1,70 @@
+// One puzzle being played.
+import ./board { Board }
+import ./cube { Direction }
+import ./puzzle { Puzzle }
+
+pub type Game {
+  pub readonly puzzle: Puzzle,
+  pub readonly moves: List<Direction>,
+  pub readonly board: Board,
+}
+  // The board is always just what the counted moves make of the puzzle.
+  claim @puzzle.start.after(@moves) == @board
+
+pub fn Game.new(take dealt: Puzzle) -> Game {
+  claim result.puzzle == dealt and result.moves.is_empty() and result.board == dealt.start
+
+  Game { board: dealt.start, puzzle: dealt, moves: [] }
+}
+
+pub fn Game.is_won(self) -> Bool {
+  // Any route that makes the pattern wins, and no win is under par.
+  claim result == @puzzle.start.is_won_by(@moves, @puzzle.pattern)
+  claim if result { @moves.size >= @puzzle.par() }
+
+  @board.floor == @puzzle.pattern
+}
+
+// Does nothing at the floor's edge, or once the puzzle is won, so that a stray key can't spoil it.
+pub fn Game.roll(edit self, direction: Direction) {
+  claim @puzzle == old @puzzle
+  claim if not (old self).is_won() and (old @board).rolled(direction) is some(next) {
+    @board == next and @moves == old @moves + [direction]
+  } else {
+    self == old self
+  }
+
+  if @is_won() { return }
+  next = @board.rolled(direction) else return
+  proof board.one_more_roll(@puzzle.start, @moves, direction)
+  @board = next
+  @moves.push(direction)
+}
+
+// Takes back the last move, if there is one. Rolling back wouldn't do, as that swaps paint too.
+pub fn Game.undo(edit self) {
+  claim @puzzle == old @puzzle
+  claim @moves == (old @moves)[..max((old @moves).size - 1, 0)]
+
+  if @moves.pop() is none { return }
+  @board = replay(@puzzle.start, @moves) else panic("these moves have been played before")
+}
+
+pub fn Game.restart(edit self) {
+  claim @puzzle == old @puzzle and @moves.is_empty() and @board == @puzzle.start
+
+  self = Game.new(@puzzle)
+}
+
+fn replay(start: Board, moves: [Direction]) -> Board? {
+  claim result == start.after(moves)
+
+  var current = start
+  for done, direction in moves {
+    invariant current.after(moves[done..]) == start.after(moves)
+
+    current = try current.rolled(direction)
+  }
+
+  current
+}

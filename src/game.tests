@@ -1,0 +1,66 @@
+import ./cube { Cube }
+import ./sketch { board_of, floor_of }
+
+fn played(start: Board, pattern: Str, route: [Direction]) -> Game {
+  var current = Game(Puzzle.solved_within(start, floor_of(pattern), 8) else panic("no solution"))
+  for direction in route { current.roll(direction) }
+  current
+}
+
+fn moving_red(route: [Direction]) -> Game {
+  played(board_of(".r./.../...", 0, 0), "..r/.../...", route)
+}
+
+test "the shortest route wins in par" {
+  expect not moving_red([:east, :south, :east]).is_won()
+  won = moving_red([:east, :south, :east, :north])
+  expect won.is_won() and won.moves.size == 4 and won.puzzle.par() == 4
+}
+
+test "a longer route wins too" {
+  won = moving_red([:south, :north, :east, :south, :east, :north])
+  expect won.is_won() and won.moves.size == 6
+}
+
+test "it doesn't matter where the cube ends, or what it carries" {
+  start = board_of("r.r/.../...", 1, 0)
+  west_first = played(start, ".../.../...", [:west, :east, :east])
+  east_first = played(start, ".../.../...", [:east, :west, :west])
+  expect west_first.is_won() and east_first.is_won()
+  expect west_first.board.spot != east_first.board.spot and west_first.board.cube != Cube {}
+}
+
+test "a bump against the edge isn't a move" { expect moving_red([:north, :west]) == moving_red([]) }
+
+test "a finished floor can't be rolled on, but its last move can be undone" {
+  var won = moving_red([:east, :south, :east, :north, :south])
+  expect won.is_won() and won.moves.size == 4
+  won.undo()
+  expect won == moving_red([:east, :south, :east])
+}
+
+type Step = roll(Direction) | undo | restart
+
+test "undo and restart agree with a stack of saved games" (steps: List<Step>) {
+  var current = moving_red([]), saved = List<Game>()
+  for step in steps {
+    before = current
+    match step {
+      :roll(direction) => {
+        current.roll(direction)
+        if current != before { saved.push(before) }
+      }
+      :undo => {
+        current.undo()
+        expect current == (saved.pop() else before)
+      }
+      :restart => {
+        current.restart()
+        saved.clear()
+        expect current == moving_red([])
+      }
+    }
+
+    expect current.moves.size == saved.size
+  }
+}
