@@ -11,3 +11,19 @@ pub fn App.new(seed: Int) -> App {
   first = deal.deal(:one, edit rng)
   App { game: Game(first), level: :one, rng }
 }
+
+// Replaces the puzzle with a fresh one of this level.
+pub fn App.deal_at(edit self, level: Level) {
+  claim @level == level and @game.moves.is_empty() and not @game.is_won()
+
+  // The first level has only a few hundred puzzles, so the same one could come up twice running.
+  var dealt = deal.deal(level, edit @rng)
+  while dealt == @game.puzzle { dealt = deal.deal(level, edit @rng) }
+  @game = Game(dealt)
+  @level = level
+}
+
+// Goes on to the next level, but only from a finished floor.
+pub fn App.advance(edit self) {
+  if @game.is_won() { @deal_at(@level.next()) }
+}

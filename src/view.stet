@@ -3,6 +3,7 @@ import extra/term_ui as ui
 import extra/tui { Frame, Key, Run, Style }
 import ./app { App }
 import ./cube { Direction, Paint }
+import ./deal { Level }
 import ./drawing { Grid, muted, strong }
 import ./game { Game }
 import ./layout
@@ -23,7 +24,7 @@ pub fn show(edit state: App) {
   ui.label("")
   ui.canvas((edit frame) => draw_pictures(edit frame, state.game))
   ui.styled_text(status(state.game), wraps: false, align: :center)
-  key_help()
+  key_help(state)
 }
 
 fn handle_keys(edit state: App) {
@@ -33,6 +34,12 @@ fn handle_keys(edit state: App) {
 
   if is_letter_pressed('u') or ui.is_pressed(:backspace) { state.game.undo() }
   if is_letter_pressed('r') { state.game.restart() }
+  if is_letter_pressed('n') { state.deal_at(state.level) }
+  if ui.is_pressed(:enter) { state.advance() }
+  for level in Level.all {
+    if ui.is_pressed(:char(Char(u8('0' + level.number())))) { state.deal_at(level) }
+  }
+
   if is_letter_pressed('q') { ui.quit() }
 }
 
@@ -107,8 +114,16 @@ fn swatch(paint: Paint) -> Run {
   Run { text: " {drawing.mark(paint)} ", style: drawing.paint_style(paint) }
 }
 
-fn key_help() {
-  keys = [("←↑↓→", "roll"), ("u", "undo"), ("r", "restart"), ("q", "quit")]
+fn key_help(state: App) {
+  onward = if state.level.next() == state.level { "next puzzle" } else { "next level" }
+  keys = [
+    if state.game.is_won() { ("Enter", onward) } else { ("←↑↓→", "roll") },
+    ("u", "undo"),
+    ("r", "restart"),
+    ("n", "new"),
+    ("1-9", "level"),
+    ("q", "quit"),
+  ]
 
   var runs = List<Run>()
   for (key, action) in keys {

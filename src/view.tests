@@ -52,7 +52,7 @@ test "the screen has the floor, the pattern and the unfolded cube" {
     └───────────┴───────────┴───────────┘          └───────┘
 
                                  1 tile to go.
-                      ←↑↓→ roll  u undo  r restart  q quit
+             ←↑↓→ roll  u undo  r restart  n new  1-9 level  q quit
     """
 }
 
@@ -90,4 +90,30 @@ test "a window that's too small says so, and the game is still there afterward" 
 
 test "no size of window is a problem" (columns: u8, rows: u8) {
   expect not screen_after(right, (columns, rows)).contains("?")
+}
+
+test "Enter goes to the next level, but only from a finished floor" {
+  var state = app_with(".r./.../...", "..r/.../...")
+  expect type_keys(edit state, right + "\r").contains("Level 1   Moves 1")
+  expect type_keys(edit state, down + right + up).contains("Enter next level")
+  expect type_keys(edit state, "\r").contains("Level 2   Moves 0")
+}
+
+test "a digit chooses a level, and n deals another puzzle there" {
+  var state = App(0)
+  number = each(1..=9)
+  expect type_keys(edit state, "{number}").contains("Level {number}   Moves 0")
+
+  before = state.game.puzzle
+  expect type_keys(edit state, right + left + "n").contains("Level {number}   Moves 0")
+  expect state.game.puzzle != before
+}
+
+test "n never deals the puzzle that it replaces" {
+  var state = App(0)
+  for _ in 0..2000 {
+    before = state.game.puzzle
+    state.deal_at(:one)
+    expect state.game.puzzle != before
+  }
 }

@@ -13,6 +13,7 @@ import /src/floor { Floor }
 import /src/layout
 import /src/search
 
+const puzzles = 50
 const columns = 80
 const rows = 24
 
@@ -84,7 +85,15 @@ fn main() {
   :started(child) = exec.start(program, options) else panic("it didn't start")
   terminal = Exec.stream(child, :input) else panic("it has no terminal")
   var screen = tui.Pane.new(columns, rows, 0)
-  solve(terminal, edit screen, :one)
+
+  // Go up through every level, and then stay on the last, whose deals take longest.
+  var level = Level.one
+  for _ in 0..puzzles {
+    solve(terminal, edit screen, level)
+    terminal.add("\r".bytes)
+    level = level.next()
+  }
+
   terminal.add("q".bytes)
 
   // Read to the end, since it can't end while the terminal's buffer is full.
