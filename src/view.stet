@@ -87,7 +87,7 @@ fn status(current: Game) -> List<Run> {
   lifted = current.board.cube.bottom
   laid = current.board.floor.paint_at(current.board.spot)
   wrong = current.board.floor.mismatches(current.puzzle.pattern)
-  swap_report(lifted, laid) + [Run { text: "{wrong.with_noun("tile", "tiles")} to go." }]
+  swap_report(lifted, laid) + [Run { text: "{wrong.with_noun("tile", "tiles")} to go" }]
 }
 
 fn verdict(moves: Int, par: Int) -> Text {
@@ -97,14 +97,14 @@ fn verdict(moves: Int, par: Int) -> Text {
 
 fn swap_report(lifted: Paint?, laid: Paint?) -> List<Run> {
   match (lifted, laid) {
-    (some(up), none) => [Run { text: "Lifted " }, swatch(up), Run { text: ". " }]
-    (none, some(down)) => [Run { text: "Laid " }, swatch(down), Run { text: ". " }]
+    (some(up), none) => [Run { text: "Lifted " }, swatch(up), Run { text: "   " }]
+    (none, some(down)) => [Run { text: "Laid " }, swatch(down), Run { text: "   " }]
     (some(up), some(down)) => [
       Run { text: "Swapped " },
       swatch(down),
       Run { text: " for " },
       swatch(up),
-      Run { text: ". " },
+      Run { text: "   " },
     ]
     (none, none) => []
   }

@@ -51,7 +51,7 @@ test "the screen has the floor, the pattern and the unfolded cube" {
     │           │           │ ● ● ● ● ● │          │↓      │
     └───────────┴───────────┴───────────┘          └───────┘
 
-                                 1 tile to go.
+                                  1 tile to go
              ←↑↓→ roll  u undo  r restart  n new  1-9 level  q quit
     """
 }
@@ -63,11 +63,11 @@ test "each arrow rolls the cube its own way" {
 }
 
 test "the status line says what the last roll did" {
-  expect screen_after(right).contains("Lifted  ▲ . 1 tile to go.")
-  expect screen_after(right + left + right).contains("Laid  ▲ . 2 tiles to go.")
+  expect screen_after(right).contains("Lifted  ▲    1 tile to go")
+  expect screen_after(right + left + right).contains("Laid  ▲    2 tiles to go")
 
   var state = app_with(".rb/.../y..", "..r/.../...")
-  expect type_keys(edit state, right + down + right + up).contains("Swapped  ▲  for  ≈ .")
+  expect type_keys(edit state, right + down + right + up).contains("Swapped  ▲  for  ≈ ")
 }
 
 test "a finished floor compares the moves with par" {
