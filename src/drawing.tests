@@ -71,3 +71,11 @@ test "the unfolded cube has each of the six faces in its place" {
           └─────┘
     """
 }
+
+test "each paint covers its tile with a color of its own" {
+  var frame = Frame.new((13, 5))
+  draw_floor(edit frame, Grid { tile_width: 3, tile_height: 1 }, floor_of("rby/..."))
+  painted = frame.runs()[1].filter(run => run.style.background != :usual)
+  expect painted.map(run => run.text) == [" ▲ ", " ≈ ", " ● "]
+  expect Set.of(painted.map(run => run.style.background)).size == 3
+}

@@ -1,4 +1,5 @@
 // A Session runs the view with no terminal.
+import ./floor { Spot }
 import ./puzzle { Puzzle }
 import ./sketch { board_of, floor_of }
 
@@ -116,4 +117,45 @@ test "n never deals the puzzle that it replaces" {
     state.deal_at(:one)
     expect state.game.puzzle != before
   }
+}
+
+// The paint whose mark is on the first row of this area, between these of its columns.
+fn paint_shown(cells: [List<Char>], area: drawing.Area, from: Int, to: Int) -> Paint? {
+  glyphs = cells[area.top][area.left + from..area.left + to]
+  [('▲', Paint.red), ('≈', :blue), ('●', :yellow)].filter(pair => glyphs.has(pair.0)).first()?.1
+}
+
+type Keystroke = arrow(Direction) | undo | restart | another
+type Keystrokes = List<Keystroke> where it.size <= 40
+
+test "after any keys, the marks on the screen are the game's paints" (
+  seed: Int,
+  keystrokes: Keystrokes,
+) {
+  (columns, rows) = each((80, 24), (80, 14), (54, 24), (132, 43))
+  var keys = Text(each("3", "5", "8")), state = App(seed)
+  for keystroke in keystrokes {
+    keys.add(match keystroke {
+      :arrow(direction) => [up, right, down, left][Int(direction)]
+      :undo => "u"
+      :restart => "r"
+      :another => "n"
+    })
+  }
+
+  screen = type_keys(edit state, keys, (columns, rows))
+  cells = screen.lines()[2..].map(line => line.pad_end(columns).char_list())
+  (tiled, pattern, faces) =
+    (state.game.board.floor, state.game.puzzle.pattern, state.game.board.cube)
+  places = layout.fit(tiled.columns, tiled.rows, columns, rows - 4) else panic("no layout")
+  for spot in tiled.spots() {
+    expect paint_shown(cells, places.floor.tile(spot), 0, 2) == tiled.paint_at(spot)
+    expect paint_shown(cells, places.pattern.tile(spot), 0, 2) == pattern.paint_at(spot)
+  }
+
+  net = [(1, 0), (0, 1), (1, 1), (2, 1), (3, 1), (1, 2)].map(((column, row)) => {
+    paint_shown(cells, places.net.tile(Spot { column, row }), 0, places.net.tile_width)
+  })
+
+  expect net == [faces.north, faces.west, faces.bottom, faces.east, faces.top, faces.south]
 }
