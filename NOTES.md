@@ -11,3 +11,15 @@
 5. I win as soon as the floor matches the pattern, by any route, wherever the cube is and whatever it carries.
 6. Undo takes back exactly my last move, and restart gives me the same puzzle as it was dealt.
 7. The screen shows the floor, the pattern and all six faces as they really are, and I can tell the paints apart without color.
+
+## Other rules
+- A puzzle starts with a clean cube on a bare tile. Its floor has just the paints that the pattern needs, and the pattern is symmetric.
+- The tile under the cube counts toward the pattern like any other.
+- A bump against the edge isn't a move. An undone move comes off the count, with no penalty.
+- The arrows do nothing on a finished floor, but undo and restart still work, for another try at par.
+- Dealing never gives the very puzzle that it replaces. It asks for no confirmation, and can't be undone.
+- After level 9, Enter deals another level 9.
+- Letter keys work in either case.
+- Nothing is saved: each run starts at level 1 with fresh puzzles.
+- A window that's too small shows a message in place of the pictures, and the game is kept.
+- The exit code is 0 after q, 130 after Ctrl-C, and 1 if there's no terminal.
