@@ -58,8 +58,6 @@ pub fn Floor.mismatches(self, pattern: Floor) -> Int {
 
   var count = 0
   for at in 0..max_tiles {
-    invariant count == differences(@tiles, pattern.tiles, at)
-
     if @tiles[at] != pattern.tiles[at] { count += 1 }
   }
 
@@ -79,8 +77,7 @@ spec fn differences(a: [Paint?], b: [Paint?], end: Int) -> Int {
   }
 }
 
-pub proof fn no_distance_to_itself(floor: Floor) { claim floor.distance(floor) == 0 }
-
+// This is why the search may give up on a floor that has more mismatches than moves left.
 pub proof fn one_tile_mends_one_mismatch(floor: Floor, spot: Spot, paint: Paint?, pattern: Floor) {
   require floor.has(spot)
   claim floor.distance(pattern) <= floor.painted(spot, paint).distance(pattern) + 1

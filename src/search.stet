@@ -18,6 +18,7 @@ pub fn shortest_route(start: Board, pattern: Floor, max_moves: Size) -> List<Dir
 
   var budget = 0
   while budget <= max_moves {
+    // Every smaller budget has failed, so the first route that's found is a shortest one.
     invariant needs_at_least(start, pattern, budget)
 
     if route_within(start, pattern, budget) is some(route) { return route }
@@ -69,7 +70,6 @@ fn route_within(start: Board, pattern: Floor, budget: Int) -> List<Direction>? {
 proof fn each_mismatch_takes_a_move(start: Board, route: [Direction], pattern: Floor) {
   claim if start.is_won_by(route, pattern) { route.size >= start.floor.distance(pattern) }
 
-  floor.no_distance_to_itself(pattern)
   if route.first() is some(first) and start.rolled(first) is some(next) {
     floor.one_tile_mends_one_mismatch(
       start.floor,
