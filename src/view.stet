@@ -115,6 +115,19 @@ fn swatch(paint: Paint) -> Run {
 }
 
 fn key_help(state: App) {
+  ui.with_size(height: :fit, (columns, _) => {
+    // The help is longer on a finished floor. If that made it wrap, it would take a row from the
+    // pictures, which may have none to spare.
+    var runs = help_runs(state, has_levels: true)
+    if state.game.is_won() and runs.sum(run => run.text.char_count()) > columns {
+      runs = help_runs(state, has_levels: false)
+    }
+
+    ui.styled_text(runs, align: :center)
+  })
+}
+
+fn help_runs(state: App, has_levels: Bool) -> List<Run> {
   onward = if state.level.next() == state.level { "next puzzle" } else { "next level" }
   keys = [
     if state.game.is_won() { ("Enter", onward) } else { ("←↑↓→", "roll") },
@@ -127,10 +140,11 @@ fn key_help(state: App) {
 
   var runs = List<Run>()
   for (key, action) in keys {
+    if key == "1-9" and not has_levels { continue }
     if not runs.is_empty() { runs.push(Run { text: "  " }) }
     runs.push(Run { text: key, style: strong })
     runs.push(Run { text: " {action}", style: muted })
   }
 
-  ui.styled_text(runs, align: :center)
+  runs
 }

@@ -89,6 +89,21 @@ test "a window that's too small says so, and the game is still there afterward" 
   expect type_keys(edit state, "").contains("Moves 1")
 }
 
+fn keys_for(route: [Direction]) -> Text {
+  route.map(direction => [up, right, down, left][Int(direction)]).join("")
+}
+
+test "the pictures fit the smallest windows that README.md names, before a win and after it" {
+  size = each((80, 14), (54, 22), (61, 22), (62, 22))
+  var state = App(0)
+  expect type_keys(edit state, "{each(1..=9)}", size).contains("Cube, unfolded")
+
+  won = type_keys(edit state, keys_for(state.game.puzzle.solution), size)
+  expect won.contains("Cube, unfolded") and won.contains("Perfect!")
+  help = won.lines().last() else ""
+  expect help.trim().starts_with("Enter next") and help.ends_with("q quit")
+}
+
 test "no size of window is a problem" (columns: u8, rows: u8) {
   expect not screen_after(right, (columns, rows)).contains("?")
 }
