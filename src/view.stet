@@ -7,6 +7,7 @@ import ./deal { Level }
 import ./drawing { Grid, muted, strong }
 import ./game { Game }
 import ./layout
+import ./search
 
 const success = Style { color: :green, bold: true }
 
@@ -75,9 +76,7 @@ fn draw_title(edit frame: Frame, grid: Grid, title: Str) {
 }
 
 fn status(current: Game) -> List<Run> {
-  if current.is_won() {
-    return [Run { text: verdict(current.moves.size, current.puzzle.par()), style: success }]
-  }
+  if current.is_won() { return [Run { text: verdict(current), style: success }] }
 
   if current.moves.is_empty() {
     return [Run { text: "The face that lands swaps paint with its tile." }]
@@ -90,7 +89,14 @@ fn status(current: Game) -> List<Run> {
   swap_report(lifted, laid) + [Run { text: "{wrong.with_noun("tile", "tiles")} to go" }]
 }
 
-fn verdict(moves: Int, par: Int) -> Text {
+fn verdict(finished: Game) -> Text {
+  proved require finished.is_won()
+
+  // A win is called perfect exactly when no route at all is shorter.
+  claim result.starts_with("Perfect!")
+    == search.needs_at_least(finished.puzzle.start, finished.puzzle.pattern, finished.moves.size)
+
+  (moves, par) = (finished.moves.size, finished.puzzle.par())
   if moves == par { return "Perfect! Solved in {moves} moves, which is par." }
   "Solved in {moves} moves, {moves - par} over the par of {par}."
 }

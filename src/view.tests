@@ -78,6 +78,27 @@ test "a finished floor compares the moves with par" {
     .contains("Solved in 8 moves, 4 over the par of 4.")
 }
 
+fn status_line(screen: Str) -> Text {
+  lines = screen.lines()
+  lines[lines.size - 2].trim()
+}
+
+test "only a win in par is perfect, and any other says how far over it was" {
+  (route, expected) = each(
+    (right + down, "Perfect! Solved in 2 moves, which is par."),
+    (down + right + up, "Solved in 3 moves, 1 over the par of 2."),
+    (down + up + right + down, "Solved in 4 moves, 2 over the par of 2."),
+    (down + up + down + right + up, "Solved in 5 moves, 3 over the par of 2."),
+    ((down + up).repeat(60) + right + down, "Solved in 122 moves, 120 over the par of 2."),
+    // Neither a bump nor a move that was taken back counts against the player.
+    (up + left + down + "u" + right + down, "Perfect! Solved in 2 moves, which is par."),
+    (down + right + up + "r" + right + down, "Perfect! Solved in 2 moves, which is par."),
+  )
+
+  var state = app_with(".r./.r.", ".../...")
+  expect status_line(type_keys(edit state, route)) == expected
+}
+
 test "u undoes a move and r restarts, in either case" {
   expect screen_after(right + down + each("u", "U", "\x7f")) == screen_after(right)
   expect screen_after(right + down + each("r", "R", "uuu")) == screen_after("")
