@@ -10,6 +10,10 @@ table Legend | paint: Paint | mark: Char | color: Color {
   sun        | :yellow      | '●'        | :numbered(220)
 }
 
+pub fn mark_of(paint: Paint) -> Char {
+  Legend.all.first_where(entry => entry.paint == paint)?.mark else panic("{paint} has no mark")
+}
+
 data Cell { glyph: Char, style: Style }
 
 // A block of cells, which includes all four of its edges.

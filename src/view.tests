@@ -1,6 +1,9 @@
 // A Session runs the view with no terminal.
-import ./floor { Spot }
+import random
+import ./cube { Cube }
+import ./model { Model }
 import ./puzzle { Puzzle }
+import ./reader { Screen }
 import ./sketch { board_of, floor_of }
 
 const up = "\x1b[A"
@@ -8,12 +11,15 @@ const down = "\x1b[B"
 const right = "\x1b[C"
 const left = "\x1b[D"
 
-// Types these keys, and returns the text on the screen.
-fn type_keys(edit state: App, keys: Str, size: (Int, Int) = (80, 24)) -> Text {
+fn render_after(edit state: App, keys: Str, size: (Int, Int)) -> Frame {
   var session = ui.Session.new(size)
   session.send_keys(keys)
-  frame = session.render((edit provider) => with ui.View = edit provider { show(edit state) })
-  frame.text().lines().map(line => line.trim_end()).join("\n")
+  session.render((edit provider) => with ui.View = edit provider { show(edit state) })
+}
+
+// Types these keys, and returns the text on the screen.
+fn type_keys(edit state: App, keys: Str, size: (Int, Int) = (80, 24)) -> Text {
+  render_after(edit state, keys, size).text().lines().map(line => line.trim_end()).join("\n")
 }
 
 fn app_with(start: Str, pattern: Str) -> App {
@@ -155,43 +161,128 @@ test "n never deals the puzzle that it replaces" {
   }
 }
 
-// The paint whose mark is on the first row of this area, between these of its columns.
-fn paint_shown(cells: [List<Char>], area: drawing.Area, from: Int, to: Int) -> Paint? {
-  glyphs = cells[area.top][area.left + from..area.left + to]
-  [('▲', Paint.red), ('≈', :blue), ('●', :yellow)].filter(pair => glyphs.has(pair.0)).first()?.1
+// What a player who followed the rules on paper would have: the plain model of the puzzle as it was
+// dealt, and after each move since.
+type Notebook { level: Int, dealt: Puzzle, boards: List<Model> }
+
+fn Notebook.new(level: Int, take dealt: Puzzle) -> Notebook {
+  Notebook { level, boards: [model.model_of(dealt.start)], dealt }
 }
 
-type Keystroke = arrow(Direction) | undo | restart | another
+fn Notebook.moves(self) -> Int { @boards.size - 1 }
+
+fn Notebook.tiles_to_go(self) -> Int {
+  goal = model.grid_of(@dealt.pattern).flat_map(row => row)
+  tiles = @boards[@moves()].tiles.flat_map(row => row)
+  List.filled_by(goal.size, at => tiles[at] != goal[at]).count(is_wrong => is_wrong)
+}
+
+fn Notebook.roll(edit self, direction: Direction) {
+  (dx, dy) = [(0, -1), (1, 0), (0, 1), (-1, 0)][Int(direction)]
+  var next = copy @boards[@moves()]
+  if @tiles_to_go() > 0 and next.roll(dx, dy) { @boards.push(next) }
+}
+
+fn expect_screen_to_show(screen: Screen, notes: Notebook) {
+  (moves, par) = (notes.moves(), notes.dealt.solution.size)
+  expect screen.words(0) == "Rolling Paint Cube Level {notes.level} Moves {moves} Par {par}"
+
+  now = notes.boards[moves]
+  [top, north, east, west, south, bottom] = now.pointing()
+  corner = screen.corner_under("Floor")
+  expect screen.tiles(corner) == now.tiles
+  expect screen.cube_tile(corner) == (now.x, now.y)
+  expect screen.cube_from_above() == Cube { top, north, east, west, south }
+  expect screen.cube_unfolded() == Cube { top, north, east, west, south, bottom }
+  expect screen.tiles(screen.corner_under("Pattern")) == model.grid_of(notes.dealt.pattern)
+
+  expect screen.words(-2) == expected_status(notes)
+  expect screen.words(-1).starts_with(if notes.tiles_to_go() == 0 { "Enter" } else { "←↑↓→" })
+}
+
+fn expected_status(notes: Notebook) -> Text {
+  (moves, par, to_go) = (notes.moves(), notes.dealt.solution.size, notes.tiles_to_go())
+  if to_go == 0 and moves == par { return "Perfect! Solved in {par} moves, which is par." }
+  if to_go == 0 {
+    return "Solved in {moves} moves, {moves - par} over the par of {par}."
+  }
+
+  if moves == 0 { return "The face that lands swaps paint with its tile." }
+
+  (before, now) = (notes.boards[moves - 1], notes.boards[moves])
+  change = match (before.tiles[now.y][now.x], now.tiles[now.y][now.x]) {
+    (none, none) => ""
+    (some(was), none) => "Lifted {reader.mark_of(was)} "
+    (none, some(laid)) => "Laid {reader.mark_of(laid)} "
+    (some(was), some(laid)) => "Swapped {reader.mark_of(laid)} for {reader.mark_of(was)} "
+  }
+
+  change + if to_go == 1 { "1 tile to go" } else { "{to_go} tiles to go" }
+}
+
+// Random arrows seldom win, so `solve` restarts and then types the solution.
+type Keystroke = arrow(Direction) | undo | restart | another | enter | choose(Level) | solve
 type Keystrokes = List<Keystroke> where it.size <= 40
 
-test "after any keys, the marks on the screen are the game's paints" (
+// Presses each key in the game and follows it on paper, and compares the whole screen after each.
+fn play_along(seed: Int, keystrokes: [Keystroke], size: (Int, Int)) {
+  var state = App(seed), notes = Notebook(1, state.game.puzzle)
+  for keystroke in keystrokes {
+    var keys = "", new_level: Int? = none
+    match keystroke {
+      :arrow(direction) => {
+        keys = keys_for([direction])
+        notes.roll(direction)
+      }
+      :undo => {
+        keys = "u"
+        notes.boards.truncate(max(notes.moves(), 1))
+      }
+      :restart => {
+        keys = "r"
+        notes.boards.truncate(1)
+      }
+      :solve => {
+        keys = "r" + keys_for(notes.dealt.solution)
+        notes.boards.truncate(1)
+        for direction in copy notes.dealt.solution { notes.roll(direction) }
+        expect notes.tiles_to_go() == 0
+      }
+      :another => (keys, new_level) = ("n", notes.level)
+      :choose(level) => (keys, new_level) = ("{Int(level) + 1}", Int(level) + 1)
+      :enter => {
+        keys = "\r"
+        if notes.tiles_to_go() == 0 { new_level = min(notes.level + 1, 9) }
+      }
+    }
+
+    frame = render_after(edit state, keys, size)
+    if new_level is some(number) {
+      expect state.game.puzzle != notes.dealt
+      notes = Notebook(number, state.game.puzzle)
+    }
+
+    expect_screen_to_show(Screen(frame), notes)
+  }
+}
+
+const window_sizes = [(80, 24), (80, 14), (54, 22), (54, 24), (132, 43)]
+
+test "after any keys, the whole screen shows the game as it is" (
   seed: Int,
+  level: Level,
   keystrokes: Keystrokes,
 ) {
-  (columns, rows) = each((80, 24), (80, 14), (54, 24), (132, 43))
-  var keys = Text(each("3", "5", "8")), state = App(seed)
-  for keystroke in keystrokes {
-    keys.add(match keystroke {
-      :arrow(direction) => [up, right, down, left][Int(direction)]
-      :undo => "u"
-      :restart => "r"
-      :another => "n"
-    })
+  play_along(seed, [Keystroke.choose(level)] + keystrokes, each(window_sizes))
+}
+
+// Generated lists are mostly short, and leave the cube near where it started.
+test "so it does on a long walk at every level, and after the win that follows" {
+  level = each(Level.all)
+  for seed, size in window_sizes {
+    var rng = random.new(seed)
+    walk = List.filled_by(100, _ => Keystroke.arrow(Direction.all[rng.below(4)]))
+    ending: List<Keystroke> = [:solve, :arrow(:north), :arrow(:south), :undo, :solve, :enter]
+    play_along(seed, [Keystroke.choose(level)] + walk + ending, size)
   }
-
-  screen = type_keys(edit state, keys, (columns, rows))
-  cells = screen.lines()[2..].map(line => line.pad_end(columns).char_list())
-  (tiled, pattern, faces) =
-    (state.game.board.floor, state.game.puzzle.pattern, state.game.board.cube)
-  places = layout.fit(tiled.columns, tiled.rows, columns, rows - 4) else panic("no layout")
-  for spot in tiled.spots() {
-    expect paint_shown(cells, places.floor.tile(spot), 0, 2) == tiled.paint_at(spot)
-    expect paint_shown(cells, places.pattern.tile(spot), 0, 2) == pattern.paint_at(spot)
-  }
-
-  net = [(1, 0), (0, 1), (1, 1), (2, 1), (3, 1), (1, 2)].map(((column, row)) => {
-    paint_shown(cells, places.net.tile(Spot { column, row }), 0, places.net.tile_width)
-  })
-
-  expect net == [faces.north, faces.west, faces.bottom, faces.east, faces.top, faces.south]
 }
