@@ -8,18 +8,17 @@ pub type App { pub game: Game, pub readonly level: Level, rng: Rng }
 
 pub fn App.new(seed: Int) -> App {
   var rng = random.new(seed)
-  first = deal.deal(:one, edit rng)
+  first = deal.deal(:one, none, edit rng)
   App { game: Game(first), level: :one, rng }
 }
 
 // Replaces the puzzle with a fresh one of this level.
 pub fn App.deal_at(edit self, level: Level) {
   claim @level == level and @game.moves.is_empty() and not @game.is_won()
+  claim @game.puzzle != old @game.puzzle
+  claim terminates
 
-  // The first level has only a few hundred puzzles, so the same one could come up twice running.
-  var dealt = deal.deal(level, edit @rng)
-  while dealt == @game.puzzle { dealt = deal.deal(level, edit @rng) }
-  @game = Game(dealt)
+  @game = Game(deal.deal(level, @game.puzzle, edit @rng))
   @level = level
 }
 

@@ -6,9 +6,13 @@ import ./cube { Cube, Direction, Paint }
 import ./floor { Floor, Side, Spot }
 import ./puzzle { Puzzle }
 
+// The search takes exponential time. Much past this par, a deal would seem to hang, and so would
+// giving up on one.
+type Par = Int where 1 <= it <= 16
+
 // A stroke paints a tile of the pattern and its mirror image, which may be the same tile.
-pub table Level | columns: Side | rows: Side | colors: Size | strokes: Size | min_par: Size
-    | max_par: Size {
+pub table Level | columns: Side | rows: Side | colors: Size | strokes: Size | min_par: Par
+    | max_par: Par {
   one   | 3 | 3 | 1 | 1 | 4  | 4
   two   | 3 | 3 | 1 | 2 | 5  | 6
   three | 3 | 3 | 2 | 2 | 6  | 7
@@ -27,22 +31,41 @@ pub fn Level.next(self) -> Level { Level.all.get(Int(self) + 1) else self }
 
 type Symmetry = left_right | top_bottom | half_turn
 
-pub fn deal(level: Level, edit rng: Rng) -> Puzzle {
+// Returns a puzzle of this level, other than the one that it replaces. The first level has only a
+// few hundred, so the same one could otherwise come up twice running.
+pub fn deal(level: Level, replaced: Puzzle?, edit rng: Rng) -> Puzzle {
+  claim terminates
   claim level.min_par <= result.par() <= level.max_par
+  claim result != replaced
 
-  // The pattern stays the same for a while, or those that are easy to scramble would crowd out the
-  // rest. It can't stay for good, since it may have no scramble with this level's par.
-  loop {
-    pattern = random_pattern(level, edit rng)
-    for _ in 0..scrambles_per_pattern {
-      start = scramble(pattern, level.max_par, edit rng) else continue
-      found = Puzzle.solved_within(start, pattern, level.max_par) else continue
-      if found.par() >= level.min_par { return found }
-    }
+  for _ in 0..patterns_per_deal {
+    if attempt(level, edit rng) is some(found) and found != replaced { return found }
   }
+
+  panic("this level has no puzzle with its par, so check its row in the table")
 }
 
+// A test checks that at least a third of each level's patterns give a puzzle, so such a level runs
+// out of these less than once in 10^10 deals.
+const patterns_per_deal = 60
+
+// The pattern stays the same for a while, or those that are easy to scramble would crowd out the
+// rest. It can't stay for good, since it may have no scramble with this level's par.
 const scrambles_per_pattern = 1000
+
+// Makes up one pattern, and looks for a floor that's the level's par away from it.
+fn attempt(level: Level, edit rng: Rng) -> Puzzle? {
+  claim if result is some(found) { level.min_par <= found.par() <= level.max_par }
+
+  pattern = random_pattern(level, edit rng)
+  for _ in 0..scrambles_per_pattern {
+    start = scramble(pattern, level.max_par, edit rng) else continue
+    found = Puzzle.solved_within(start, pattern, level.max_par) else continue
+    if found.par() >= level.min_par { return found }
+  }
+
+  none
+}
 
 // A symmetric pattern looks as if it was meant, and is easy to keep in mind.
 fn random_pattern(level: Level, edit rng: Rng) -> Floor {

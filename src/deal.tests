@@ -2,7 +2,7 @@ import ./model
 
 fn dealt(level: Level, seed: Int) -> Puzzle {
   var rng = random.new(seed)
-  deal(level, edit rng)
+  deal(level, none, edit rng)
 }
 
 fn paints_on(tiled: Floor) -> List<Int> {
@@ -18,6 +18,16 @@ test "a puzzle starts with a clean cube on a bare tile, and has its level's size
   expect (pattern.columns, pattern.rows) == (level.columns, level.rows)
   expect paints_on(start.floor) == paints_on(pattern)
   expect paints_on(pattern).count(tiles => tiles > 0) == level.colors
+}
+
+test "at least a third of each level's patterns give a puzzle, so a deal doesn't run out" {
+  level = each(Level.all)
+  var rng = random.new(1), puzzles = 0
+  for _ in 0..60 {
+    if attempt(level, edit rng) is not none { puzzles += 1 }
+  }
+
+  expect puzzles >= 20
 }
 
 test "par is what a breadth-first search finds" (seed: Int) {
