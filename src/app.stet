@@ -15,7 +15,7 @@ pub fn App.new(seed: Int) -> App {
 // Replaces the puzzle with a fresh one of this level.
 pub fn App.deal_at(edit self, level: Level) {
   claim @level == level and @game.moves.is_empty() and not @game.is_won()
-  claim @game.puzzle != old @game.puzzle
+  claim level.is_met_by(@game.puzzle) and @game.puzzle != old @game.puzzle
   claim terminates
 
   @game = Game(deal.deal(level, @game.puzzle, edit @rng))

@@ -49,7 +49,7 @@ pub spec fn Board.is_won_by(self, route: [Direction], pattern: Floor) -> Bool {
 }
 
 // Counts the tiles and the faces that have this paint.
-spec fn Board.amount(self, paint: Paint) -> Int { @floor.amount(paint) + @cube.amount(paint) }
+pub spec fn Board.amount(self, paint: Paint) -> Int { @floor.amount(paint) + @cube.amount(paint) }
 
 pub proof fn one_more_roll(start: Board, route: [Direction], last: Direction) {
   claim start.after(route + [last])

@@ -29,13 +29,54 @@ pub fn Level.number(self) -> Int { Int(self) + 1 }
 // The last level goes on for as long as the player likes.
 pub fn Level.next(self) -> Level { Level.all.get(Int(self) + 1) else self }
 
+// Whether a puzzle has this level's size and par, and starts as every puzzle should.
+pub spec fn Level.is_met_by(self, dealt: Puzzle) -> Bool {
+  (start, pattern) = (dealt.start, dealt.pattern)
+  @min_par <= dealt.par() <= @max_par
+    and (pattern.columns, pattern.rows) == (@columns, @rows)
+    and is_fresh_start(start, pattern)
+    and is_symmetric(pattern)
+}
+
+// The cube is clean and on a bare tile, and the floor has just the paints that the pattern needs.
+spec fn is_fresh_start(start: Board, pattern: Floor) -> Bool {
+  start.cube == Cube {}
+    and start.floor.paint_at(start.spot) is none
+    and (start.floor.columns, start.floor.rows) == (pattern.columns, pattern.rows)
+    and every paint: Paint { start.floor.amount(paint) == pattern.amount(paint) }
+}
+
+spec fn is_symmetric(pattern: Floor) -> Bool {
+  any symmetry: Symmetry { has_symmetry(pattern, symmetry) }
+}
+
+spec fn has_symmetry(pattern: Floor, symmetry: Symmetry) -> Bool {
+  every a: Spot {
+    every b: Spot {
+      if pattern.has(a) and pattern.has(b) and are_opposite(a, b, symmetry, pattern) {
+        pattern.paint_at(a) == pattern.paint_at(b)
+      }
+    }
+  }
+}
+
+// Opposite tiles are equally far from opposite edges. This mustn't use `mirrored`, which it checks.
+spec fn are_opposite(a: Spot, b: Spot, symmetry: Symmetry, within: Floor) -> Bool {
+  (across, down) = (a.column + b.column + 1 == within.columns, a.row + b.row + 1 == within.rows)
+  match symmetry {
+    :left_right => across and a.row == b.row
+    :top_bottom => down and a.column == b.column
+    :half_turn => across and down
+  }
+}
+
 type Symmetry = left_right | top_bottom | half_turn
 
 // Returns a puzzle of this level, other than the one that it replaces. The first level has only a
 // few hundred, so the same one could otherwise come up twice running.
 pub fn deal(level: Level, replaced: Puzzle?, edit rng: Rng) -> Puzzle {
   claim terminates
-  claim level.min_par <= result.par() <= level.max_par
+  claim level.is_met_by(result)
   claim result != replaced
 
   for _ in 0..patterns_per_deal {
@@ -55,7 +96,7 @@ const scrambles_per_pattern = 1000
 
 // Makes up one pattern, and looks for a floor that's the level's par away from it.
 fn attempt(level: Level, edit rng: Rng) -> Puzzle? {
-  claim if result is some(found) { level.min_par <= found.par() <= level.max_par }
+  claim if result is some(found) { level.is_met_by(found) }
 
   pattern = random_pattern(level, edit rng)
   for _ in 0..scrambles_per_pattern {
@@ -69,19 +110,32 @@ fn attempt(level: Level, edit rng: Rng) -> Puzzle? {
 
 // A symmetric pattern looks as if it was meant, and is easy to keep in mind.
 fn random_pattern(level: Level, edit rng: Rng) -> Floor {
+  claim is_symmetric(result)
+  claim (result.columns, result.rows) == (level.columns, level.rows)
+
   symmetry = pick(Symmetry.all, edit rng)
   paints = rng.sample(Paint.all, level.colors)
   var pattern = Floor.bare(level.columns, level.rows)
   for stroke in 0..level.strokes {
+    invariant has_symmetry(pattern, symmetry)
+    invariant (pattern.columns, pattern.rows) == (level.columns, level.rows)
+
     spot = pick(pattern.spots().filter(each => pattern.paint_at(each) is none), edit rng)
-    paint = paints[stroke % paints.size]
-    pattern = pattern.painted(spot, paint).painted(mirrored(spot, symmetry, pattern), paint)
+    pattern = with_stroke(pattern, spot, symmetry, paints[stroke % paints.size])
   }
 
   pattern
 }
 
+fn with_stroke(pattern: Floor, spot: Spot, symmetry: Symmetry, paint: Paint) -> Floor {
+  claim if has_symmetry(pattern, symmetry) { has_symmetry(result, symmetry) } by { cases symmetry }
+
+  pattern.painted(spot, paint).painted(mirrored(spot, symmetry, pattern), paint)
+}
+
 fn mirrored(spot: Spot, symmetry: Symmetry, within: Floor) -> Spot {
+  claim are_opposite(spot, result, symmetry, within)
+
   (column, row) = (within.columns - 1 - spot.column, within.rows - 1 - spot.row)
   match symmetry {
     :left_right => Spot { ..spot, column }
@@ -94,8 +148,15 @@ fn mirrored(spot: Spot, symmetry: Symmetry, within: Floor) -> Spot {
 // same tiles in the opposite order puts the paint back, so one more step leaves it where that route
 // starts. Returns none unless the cube is then clean and on a bare tile, as a puzzle starts.
 fn scramble(pattern: Floor, moves: Size, edit rng: Rng) -> Board? {
+  claim if result is some(start) { is_fresh_start(start, pattern) }
+
   var walked = Board { floor: pattern, cube: Cube {}, spot: pick(pattern.spots(), edit rng) }
-  for _ in 0..moves { walked = random_roll(walked, edit rng) }
+  for _ in 0..moves {
+    invariant every paint: Paint { walked.amount(paint) == pattern.amount(paint) }
+    invariant (walked.floor.columns, walked.floor.rows) == (pattern.columns, pattern.rows)
+
+    walked = random_roll(walked, edit rng)
+  }
 
   spot = random_roll(walked, edit rng).spot
   if not walked.cube.is_clean() or walked.floor.paint_at(spot) is not none { return none }
@@ -103,6 +164,8 @@ fn scramble(pattern: Floor, moves: Size, edit rng: Rng) -> Board? {
 }
 
 fn random_roll(from: Board, edit rng: Rng) -> Board {
+  claim any direction: Direction { from.rolled(direction) == result }
+
   pick(Direction.all.filter_map(direction => from.rolled(direction)), edit rng)
 }
 

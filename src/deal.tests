@@ -20,6 +20,13 @@ test "a puzzle starts with a clean cube on a bare tile, and has its level's size
   expect paints_on(pattern).count(tiles => tiles > 0) == level.colors
 }
 
+test "a pattern looks the same in a mirror or upside down" (seed: Int, level: Level) {
+  var rng = random.new(seed)
+  rows = model.grid_of(random_pattern(level, edit rng))
+  in_mirror = rows.map(row => row.reversed())
+  expect rows == in_mirror or rows == rows.reversed() or rows == in_mirror.reversed()
+}
+
 test "at least a third of each level's patterns give a puzzle, so a deal doesn't run out" {
   level = each(Level.all)
   var rng = random.new(1), puzzles = 0

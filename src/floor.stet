@@ -42,6 +42,13 @@ pub fn Floor.paint_at(self, spot: Spot) -> Paint? {
 pub fn Floor.painted(self, spot: Spot, paint: Paint?) -> Floor {
   require @has(spot)
 
+  claim (result.columns, result.rows) == (@columns, @rows)
+  claim every other: Spot {
+    if @has(other) {
+      result.paint_at(other) == if other == spot { paint } else { @paint_at(other) }
+    }
+  }
+
   claim every color: Paint {
     result.amount(color) + one_if(@paint_at(spot) == color)
       == @amount(color) + one_if(paint == color)
