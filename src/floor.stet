@@ -10,6 +10,13 @@ pub type Side = Int where 2 <= it <= max_side
 pub data Spot { column: Int, row: Int }
 
 pub fn Spot.toward(self, direction: Direction) -> Spot {
+  claim match direction {
+    :north => result.column == @column and result.row == @row - 1
+    :east => result.column == @column + 1 and result.row == @row
+    :south => result.column == @column and result.row == @row + 1
+    :west => result.column == @column - 1 and result.row == @row
+  }
+
   Spot { column: @column + direction.columns, row: @row + direction.rows }
 }
 
@@ -25,10 +32,25 @@ pub fn Floor.bare(columns: Side, rows: Side) -> Floor {
   Floor { columns, rows, tiles: [none; max_tiles] }
 }
 
-pub fn Floor.has(self, spot: Spot) -> Bool { 0 <= spot.column < @columns and 0 <= spot.row < @rows }
+pub fn Floor.has(self, spot: Spot) -> Bool {
+  // The claims on a roll call this to say where the edge is, so it needs its own.
+  claim result
+    == not (spot.column < 0 or spot.row < 0 or spot.column >= @columns or spot.row >= @rows)
+
+  0 <= spot.column < @columns and 0 <= spot.row < @rows
+}
 
 // Lists the tiles in reading order.
 pub fn Floor.spots(self) -> List<Spot> {
+  // The floor that's drawn is the one that the cube can roll on.
+  claim result.size == @columns * @rows
+  claim every spot in result { @has(spot) }
+  claim every spot: Spot {
+    if 0 <= spot.column < @columns and 0 <= spot.row < @rows {
+      result[spot.row * @columns + spot.column] == spot
+    }
+  }
+
   List.filled_by(@columns * @rows, at => Spot { column: at % @columns, row: at / @columns })
 }
 
@@ -57,6 +79,21 @@ pub fn Floor.painted(self, spot: Spot, paint: Paint?) -> Floor {
   var tiles = @tiles
   tiles[spot.row * max_side + spot.column] = paint
   Floor { ..self, tiles }
+}
+
+// A win compares whole floors, so nothing that the player can't see may keep two of them apart.
+pub proof fn floors_that_look_alike_are_equal(a: Floor, b: Floor) {
+  require (a.columns, a.rows) == (b.columns, b.rows)
+  require every spot: Spot {
+    if a.has(spot) { a.paint_at(spot) == b.paint_at(spot) }
+  }
+
+  claim a == b
+
+  prove every at in 0..max_tiles { a.tiles[at] == b.tiles[at] } by {
+    spot = Spot { column: at % max_side, row: at / max_side }
+    prove if a.has(spot) { a.paint_at(spot) == b.paint_at(spot) }
+  }
 }
 
 // Counts the tiles that don't match the pattern.

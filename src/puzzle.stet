@@ -27,4 +27,10 @@ pub fn Puzzle.solved_within(start: Board, pattern: Floor, max_par: Size) -> Puzz
   Puzzle { start, pattern, solution: try search.shortest_route(start, pattern, max_par) }
 }
 
-pub fn Puzzle.par(self) -> Size { @solution.size }
+pub fn Puzzle.par(self) -> Size {
+  // This very number, which is the one on the screen, can be reached and can't be beaten.
+  claim any route: List<Direction> { route.size == result and @start.is_won_by(route, @pattern) }
+  claim search.needs_at_least(@start, @pattern, result)
+
+  @solution.size
+}
