@@ -7,6 +7,9 @@ import ./game { Game }
 pub type App { pub game: Game, pub readonly level: Level, rng: Rng }
 
 pub fn App.new(seed: Int) -> App {
+  claim result.level == :one and Level.one.is_met_by(result.game.puzzle)
+  claim result.game.moves.is_empty()
+
   var rng = random.new(seed)
   first = deal.deal(:one, none, edit rng)
   App { game: Game(first), level: :one, rng }
@@ -24,5 +27,13 @@ pub fn App.deal_at(edit self, level: Level) {
 
 // Goes on to the next level, but only from a finished floor.
 pub fn App.advance(edit self) {
+  claim if (old @game).is_won() {
+    @level.number() == min((old @level).number() + 1, Level.all.size)
+      and @level.is_met_by(@game.puzzle)
+      and @game.moves.is_empty()
+  } else {
+    @level == old @level and @game == old @game
+  }
+
   if @game.is_won() { @deal_at(@level.next()) }
 }

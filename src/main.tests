@@ -10,13 +10,31 @@ with Env = FakeEnv.new(),
   Stdout, Console = FakeStdout.new(),
   Terminal = FakeTerminal.new()
 
-test "q quits, and the terminal is put back" {
+test "q quits in either case, and the terminal is put back" {
   // If the q were lost, the program would rightly keep running.
   run_as_written()
   Stdin.after(1s, "r")
-  Stdin.after(2s, "q")
+  Stdin.after(2s, each("q", "Q"))
   expect main() == 0 and Terminal.mode is :normal
   expect Stdout.out.contains("Pattern")
+}
+
+// Runs the game, types these keys and then q, and returns all that it drew.
+fn drawn_in_a_run(keys: Str) -> Text {
+  start = Stdout.out.size
+  Stdin.after(1s, keys)
+  Stdin.after(2s, "q")
+  expect main() == 0
+  Stdout.out[start..].utf8_lossy()
+}
+
+test "each run starts at level 1, and deals its own puzzles" {
+  run_as_written()
+
+  // Level 1 has so few puzzles that two runs could share one by chance.
+  (first, second) = (drawn_in_a_run("7"), drawn_in_a_run("7"))
+  expect first != second
+  expect second.contains("Level 1")
 }
 
 test "Ctrl-C isn't a success" {

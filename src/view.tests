@@ -110,6 +110,17 @@ test "u undoes a move and r restarts, in either case" {
   expect screen_after(right + down + each("r", "R", "uuu")) == screen_after("")
 }
 
+test "no other key changes the game or ends it" {
+  var state = app_with(".r./.../...", "..r/.../...")
+  _ = type_keys(edit state, right)
+  before = state.game
+
+  var session = ui.Session.new((80, 24))
+  session.send_keys("abcdefghijklmopstvwxyzABCDEFGHIJKLMOPSTVWXYZ0 :/?é\t\x1b[H\x1b[3~\x1b")
+  _ = session.render((edit provider) => with ui.View = edit provider { show(edit state) })
+  expect state.game == before and state.level == :one and not session.has_quit()
+}
+
 test "a window that's too small says so, and the game is still there afterward" {
   var state = app_with(".r./.../...", "..r/.../...")
   expect type_keys(edit state, right, (30, 8)).contains("Enlarge the window")
@@ -148,7 +159,7 @@ test "a digit chooses a level, and n deals another puzzle there" {
   expect type_keys(edit state, "{number}").contains("Level {number}   Moves 0")
 
   before = state.game.puzzle
-  expect type_keys(edit state, right + left + "n").contains("Level {number}   Moves 0")
+  expect type_keys(edit state, right + left + each("n", "N")).contains("Level {number}   Moves 0")
   expect state.game.puzzle != before
 }
 
