@@ -6,6 +6,7 @@ pub data Board { floor: Floor, cube: Cube, spot: Spot } where floor.has(spot)
 
 // Returns the board after one roll, or none if the cube would fall off the floor.
 pub fn Board.rolled(self, direction: Direction) -> Board? {
+  claim never panics
   claim (result is not none) == @floor.has(@spot.toward(direction))
 
   // The face that lands trades paint with its tile. The other faces and tiles keep theirs.

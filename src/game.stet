@@ -27,6 +27,7 @@ pub fn Game.is_won(self) -> Bool {
 
 // Does nothing at the floor's edge, or once the puzzle is won, so that a stray key can't spoil it.
 pub fn Game.roll(edit self, direction: Direction) {
+  claim never panics
   claim @puzzle == old @puzzle
   claim if not (old self).is_won() and (old @board).rolled(direction) is some(next) {
     @board == next and @moves == old @moves + [direction]
@@ -43,14 +44,17 @@ pub fn Game.roll(edit self, direction: Direction) {
 
 // Takes back the last move, if there is one. Rolling back wouldn't do, as that swaps paint too.
 pub fn Game.undo(edit self) {
+  claim never panics
   claim @puzzle == old @puzzle
   claim @moves == (old @moves)[..max((old @moves).size - 1, 0)]
 
-  if @moves.pop() is none { return }
+  last = @moves.pop() else return
+  proof board.one_more_roll(@puzzle.start, @moves, last)
   @board = replay(@puzzle.start, @moves) else panic("these moves have been played before")
 }
 
 pub fn Game.restart(edit self) {
+  claim never panics
   claim @puzzle == old @puzzle and @moves.is_empty() and @board == @puzzle.start
 
   self = Game.new(@puzzle)
