@@ -12,6 +12,8 @@ const min_gap = 2
 
 // Returns none if even the smallest pictures don't fit.
 pub fn fit(columns: Side, rows: Side, width: Size, height: Size) -> Layout? {
+  claim if result is some(found) { found.is_clear(columns, rows, width, height) }
+
   for floor_height in reverse 1..=height / rows {
     // The cube would be lopsided on a tile of two rows.
     if floor_height == 2 { continue }
@@ -45,6 +47,14 @@ fn arrange(
   width: Size,
   height: Size,
 ) -> Layout? {
+  proved require every grid in [sizes.floor, sizes.pattern, sizes.net] {
+    grid.tile_width >= 1 and grid.tile_height >= 1
+  }
+
+  proved require sizes.pattern.tile_height <= sizes.floor.tile_height
+
+  claim if result is some(found) { found.is_clear(columns, rows, width, height) }
+
   (floor_width, floor_height) = extent(sizes.floor, columns, rows)
   (pattern_width, pattern_height) = extent(sizes.pattern, columns, rows)
   (net_width, net_height) = extent(sizes.net, net_columns, net_rows)
@@ -72,4 +82,36 @@ fn arrange(
 // The width and height of a picture, with its lines and its title.
 fn extent(grid: Grid, columns: Int, rows: Int) -> (Int, Int) {
   (columns * (grid.tile_width + 1) + 1, rows * (grid.tile_height + 1) + 2)
+}
+
+// Whether the three pictures and their titles are all inside the space, and none covers another.
+spec fn Layout.is_clear(self, columns: Int, rows: Int, width: Int, height: Int) -> Bool {
+  (tiles, pattern) = (edges(@floor, columns, rows), edges(@pattern, columns, rows))
+  net = edges(@net, net_columns, net_rows)
+  tiles.are_within(width, height)
+    and pattern.are_within(width, height)
+    and net.are_within(width, height)
+    and tiles.are_apart_from(pattern)
+    and tiles.are_apart_from(net)
+    and pattern.are_apart_from(net)
+}
+
+// The outermost columns and rows that a picture and its title use.
+spec data Edges { left: Int, top: Int, right: Int, bottom: Int }
+
+spec fn edges(grid: Grid, columns: Int, rows: Int) -> Edges {
+  Edges {
+    left: grid.left,
+    top: grid.top - 1,
+    right: grid.left + columns * (grid.tile_width + 1),
+    bottom: grid.top + rows * (grid.tile_height + 1),
+  }
+}
+
+spec fn Edges.are_within(self, width: Int, height: Int) -> Bool {
+  0 <= @left and @right < width and 0 <= @top and @bottom < height
+}
+
+spec fn Edges.are_apart_from(self, other: Edges) -> Bool {
+  @right < other.left or other.right < @left or @bottom < other.top or other.bottom < @top
 }
