@@ -17,6 +17,10 @@ const puzzles = 50
 const columns = 80
 const rows = 24
 
+// A wait that a player would notice. The average is judged, so that one stall on a busy machine
+// doesn't fail the test.
+const max_average_deal = 250ms
+
 // Above the pictures are the header and a blank row, and below them the status and the keys.
 const rows_above = 2
 const rows_below = 2
@@ -49,8 +53,6 @@ fn read_floor(cells: [List<Char>], grid: Grid, level: Level) -> Floor {
 
 // Reads a fresh puzzle off the screen, and solves it in the par that the screen gives.
 fn solve(terminal: net.Conn, edit screen: tui.Pane, level: Level) {
-  // This line is drawn after the pictures, so they're complete once it's there.
-  wait_for(terminal, edit screen, "The face that lands")
   text = screen.frame(0).text()
   cells = text.lines()[rows_above..].map(line => line.pad_end(columns).char_list())
   places = layout.fit(level.columns, level.rows, columns, rows - rows_above - rows_below)
@@ -87,8 +89,13 @@ fn main() {
   var screen = tui.Pane.new(columns, rows, 0)
 
   // Go up through every level, and then stay on the last, whose deals take longest.
-  var level = Level.one
+  var level = Level.one, dealing = 0s
   for _ in 0..puzzles {
+    // This line is drawn after the pictures, so they're complete once it's there.
+    asked = Clock.monotonic()
+    wait_for(terminal, edit screen, "The face that lands")
+    dealing += Clock.monotonic() - asked
+
     solve(terminal, edit screen, level)
     terminal.add("\r".bytes)
     level = level.next()
@@ -99,4 +106,5 @@ fn main() {
   // Read to the end, since it can't end while the terminal's buffer is full.
   while tasks.limit_waits(10s, () => terminal.next()) is not none {}
   if not exec.wait_for_end(child) is :exited(0) { panic("it didn't end cleanly") }
+  if dealing / puzzles > max_average_deal { panic("a deal took {dealing / puzzles} on average") }
 }
