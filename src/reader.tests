@@ -45,6 +45,13 @@ pub fn Screen.words(self, row: Int) -> Text {
   @lines[row.floor_mod(@lines.size)].words().list().join(" ")
 }
 
+// Whether every mark, wherever it is, is on its own paint's color.
+pub fn Screen.marks_match_colors(self) -> Bool {
+  @cells.all(row => row.all(cell => {
+    Legend.all.all(entry => cell.glyph != entry.mark or cell.style.background == entry.color)
+  }))
+}
+
 // The column and row of some text that's on the screen just once.
 pub fn Screen.place_of(self, text: Str) -> (Int, Int) {
   if @lines.sum(line => line.count(text)) != 1 { panic("there isn't exactly one {text}") }

@@ -208,7 +208,13 @@ fn expect_screen_to_show(screen: Screen, notes: Notebook) {
   expect screen.tiles(screen.corner_under("Pattern")) == model.grid_of(notes.dealt.pattern)
 
   expect screen.words(-2) == expected_status(notes)
-  expect screen.words(-1).starts_with(if notes.tiles_to_go() == 0 { "Enter" } else { "←↑↓→" })
+  expect screen.words(-1).starts_with("{expected_first_help(notes)} u undo r restart n new")
+  expect screen.marks_match_colors()
+}
+
+fn expected_first_help(notes: Notebook) -> Text {
+  if notes.tiles_to_go() > 0 { return "←↑↓→ roll" }
+  if notes.level < 9 { "Enter next level" } else { "Enter next puzzle" }
 }
 
 fn expected_status(notes: Notebook) -> Text {
