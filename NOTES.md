@@ -18,6 +18,7 @@
 - A bump against the edge isn't a move. An undone move comes off the count, with no penalty.
 - The arrows do nothing on a finished floor, but undo and restart still work, for another try at par.
 - Dealing never gives the very puzzle that it replaces. It asks for no confirmation, and can't be undone.
+- A finished floor says "Perfect!" only for a win in par, and otherwise how many moves over par it took.
 - After level 9, Enter deals another level 9.
 - Letter keys work in either case.
 - Nothing is saved: each run starts at level 1 with fresh puzzles.

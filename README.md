@@ -35,12 +35,22 @@ The levels go from one color on a 3×3 floor with a par of 4, to three colors on
 ## What's proved
 - The faces turn as a rigid cube's do in space (src/cube.stet).
 - A roll is refused only at the floor's edge, or once you've won. It swaps the paint of the landing face and its tile, and changes no other paint. No paint is made or lost (src/board.stet, src/game.stet).
-- Every puzzle that's dealt can be solved in par, can't be solved in fewer moves by any route, and isn't solved already. Its par is in its level's range (src/search.stet, src/puzzle.stet, src/deal.stet).
-- The board is always what the counted moves make of the puzzle, and it's won exactly when the floor is the pattern. Undo takes back just the last move, and restart all of them (src/game.stet).
+- Every puzzle that's dealt can be solved in par, can't be solved in fewer moves by any route, and isn't solved already (src/search.stet, src/puzzle.stet).
+- It has its level's size and a par in its level's range, and it isn't the puzzle that it replaces. The pattern is symmetric, the floor has just the pattern's paints, and the cube starts clean on a bare tile (src/deal.stet).
+- A deal can't run forever. It ends with a puzzle or with a panic, and the proof doesn't say which, or how soon.
+- The board is always what the counted moves make of the puzzle, and it's won exactly when the floor is the pattern. Undo takes back just the last move, and restart all of them. Rolling, undoing and restarting never panic (src/game.stet).
+- Play starts at level 1. The step that Enter takes does nothing until the floor is finished. Then it goes on to the next level, or to another puzzle of the last (src/app.stet).
+- The message for a win begins with "Perfect!" exactly when no route is shorter (src/view.stet). The numbers in it, and that it reaches the screen, are only tested.
+- In a window of any size, the places chosen for the three pictures are inside it and don't overlap (src/layout.stet). That places are found, and that the drawing keeps to them, is only tested.
+
+The proofs stop at the state of play. None says which key does what, or what's drawn.
 
 ## What's only tested
-- That a deal finishes, and does so without a wait. It tries random floors until one has the right par. Of 2,000 deals at level 9, the slowest took 36 ms.
-- The keys, the progression, and all that's drawn, including the move count and par as they're shown.
-- That nothing panics. Indexes and sums that aren't proved safe are checked as it runs.
+- That a deal finds a puzzle, with its level's number of colors. It gives up after 60 patterns, and the tests expect at least a third of each level's patterns to give a puzzle. So a level whose par is out of reach fails the tests.
+- That a deal takes no wait. test/run.stet plays 50 puzzles in the built program by reading its screen, and fails if a deal averages over 250 ms. Measured by hand, the slowest of 2,000 deals at level 9 took 50 ms.
+- All that's drawn. src/reader.tests reads a screen by its lines, marks and colors alone. It reads back all 4,096 cubes on each tile of the smallest 4×4 floor and unfolded, and a few on larger tiles.
+- The keys. After each key of a generated game, the pictures, the header and the status line are compared with a separate, plain model (src/model.tests), in five sizes of window. Rolls, and par for short routes, are compared with that model too.
+- That the pictures fit in 80×14 and 54×22, that each run deals fresh puzzles, the exit codes, and that the terminal is put back.
 
-The tests also compare rolls and par with a separate, plain model (src/model.tests), and test/run.stet plays 50 puzzles in the built program by reading its screen.
+## What's checked as it runs
+Dealing and drawing aren't proved never to panic. Their indexes and sums that aren't proved safe are checked on every call. A panic there puts the game back as it was before that key, or ends the program if it's in the first deal.
