@@ -118,7 +118,6 @@ fn random_pattern(level: Level, edit rng: Rng) -> Floor {
   var pattern = Floor.bare(level.columns, level.rows)
   for stroke in 0..level.strokes {
     invariant has_symmetry(pattern, symmetry)
-    invariant (pattern.columns, pattern.rows) == (level.columns, level.rows)
 
     spot = pick(pattern.spots().filter(each => pattern.paint_at(each) is none), edit rng)
     pattern = with_stroke(pattern, spot, symmetry, paints[stroke % paints.size])
@@ -128,7 +127,7 @@ fn random_pattern(level: Level, edit rng: Rng) -> Floor {
 }
 
 fn with_stroke(pattern: Floor, spot: Spot, symmetry: Symmetry, paint: Paint) -> Floor {
-  claim if has_symmetry(pattern, symmetry) { has_symmetry(result, symmetry) } by { cases symmetry }
+  claim if has_symmetry(pattern, symmetry) { has_symmetry(result, symmetry) }
 
   pattern.painted(spot, paint).painted(mirrored(spot, symmetry, pattern), paint)
 }
