@@ -110,6 +110,10 @@ test "u undoes a move and r restarts, in either case" {
   expect screen_after(right + down + each("r", "R", "uuu")) == screen_after("")
 }
 
+test "Backspace undoes a move on a terminal that sends it as Ctrl-H" {
+  expect screen_after(right + down + "\x08") == screen_after(right)
+}
+
 test "no other key changes the game or ends it" {
   var state = app_with(".r./.../...", "..r/.../...")
   _ = type_keys(edit state, right)
