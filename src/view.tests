@@ -241,38 +241,63 @@ fn expected_status(notes: Notebook) -> Text {
   change + if to_go == 1 { "1 tile to go" } else { "{to_go} tiles to go" }
 }
 
+// Terminals disagree about what a key sends. Between them, these rows have each common way to send
+// the keys in README.md. "\x1bOM" is the keypad's Enter.
+table Keyboard | before_arrow: Str | backspace: Str | enter: Str | has_caps_lock: Bool {
+  xterm        | "\x1b["           | "\x7f"         | "\r"       | false
+  vt100        | "\x1bO"           | "\x08"         | "\x1bOM"   | false
+  telnet       | "\x1b["           | "\x08"         | "\r\n"     | true
+}
+
+fn Keyboard.arrows(self, route: [Direction]) -> Text {
+  keys_for(route).replace("\x1b[", @before_arrow)
+}
+
+fn Keyboard.letter(self, letter: Str) -> Text {
+  if @has_caps_lock { letter.upper_ascii() } else { letter }
+}
+
 // Random arrows seldom win, so `solve` restarts and then types the solution.
-type Keystroke = arrow(Direction) | undo | restart | another | enter | choose(Level) | solve
+type Keystroke =
+  | arrow(Direction)
+  | undo
+  | backspace
+  | restart
+  | another
+  | enter
+  | choose(Level)
+  | solve
+
 type Keystrokes = List<Keystroke> where it.size <= 40
 
 // Presses each key in the game and follows it on paper, and compares the whole screen after each.
-fn play_along(seed: Int, keystrokes: [Keystroke], size: (Int, Int)) {
+fn play_along(seed: Int, keystrokes: [Keystroke], size: (Int, Int), keyboard: Keyboard) {
   var state = App(seed), notes = Notebook(1, state.game.puzzle)
   for keystroke in keystrokes {
     var keys = "", new_level: Int? = none
     match keystroke {
       :arrow(direction) => {
-        keys = keys_for([direction])
+        keys = keyboard.arrows([direction])
         notes.roll(direction)
       }
-      :undo => {
-        keys = "u"
+      :undo | :backspace => {
+        keys = if keystroke is :undo { keyboard.letter("u") } else { keyboard.backspace }
         notes.boards.truncate(max(notes.moves(), 1))
       }
       :restart => {
-        keys = "r"
+        keys = keyboard.letter("r")
         notes.boards.truncate(1)
       }
       :solve => {
-        keys = "r" + keys_for(notes.dealt.solution)
+        keys = keyboard.letter("r") + keyboard.arrows(notes.dealt.solution)
         notes.boards.truncate(1)
         for direction in copy notes.dealt.solution { notes.roll(direction) }
         expect notes.tiles_to_go() == 0
       }
-      :another => (keys, new_level) = ("n", notes.level)
+      :another => (keys, new_level) = (keyboard.letter("n"), notes.level)
       :choose(level) => (keys, new_level) = ("{Int(level) + 1}", Int(level) + 1)
       :enter => {
-        keys = "\r"
+        keys = keyboard.enter
         if notes.tiles_to_go() == 0 { new_level = min(notes.level + 1, 9) }
       }
     }
@@ -293,8 +318,15 @@ test "after any keys, the whole screen shows the game as it is" (
   seed: Int,
   level: Level,
   keystrokes: Keystrokes,
+  keyboard: Keyboard,
 ) {
-  play_along(seed, [Keystroke.choose(level)] + keystrokes, each(window_sizes))
+  play_along(seed, [Keystroke.choose(level)] + keystrokes, each(window_sizes), keyboard)
+}
+
+test "so it does after each key, however the terminal sends it" {
+  rolls = Direction.all.map(direction => Keystroke.arrow(direction))
+  rest: List<Keystroke> = [:undo, :backspace, :restart, :another, :solve, :enter, :choose(:five)]
+  play_along(0, rolls + rolls + rest, (80, 24), each(Keyboard.all))
 }
 
 // Generated lists are mostly short, and leave the cube near where it started.
@@ -304,6 +336,6 @@ test "so it does on a long walk at every level, and after the win that follows" 
     var rng = random.new(seed)
     walk = List.filled_by(100, _ => Keystroke.arrow(Direction.all[rng.below(4)]))
     ending: List<Keystroke> = [:solve, :arrow(:north), :arrow(:south), :undo, :solve, :enter]
-    play_along(seed, [Keystroke.choose(level)] + walk + ending, size)
+    play_along(seed, [Keystroke.choose(level)] + walk + ending, size, :xterm)
   }
 }
