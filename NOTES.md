@@ -20,7 +20,7 @@
 - Dealing never gives the very puzzle that it replaces. It asks for no confirmation, and can't be undone.
 - A finished floor says "Perfect!" only for a win in par, and otherwise how many moves over par it took.
 - After level 9, Enter deals another level 9.
-- Letter keys work in either case.
+- Letter keys work in either case. Ctrl-H counts as Backspace, since some terminals send it for that key.
 - Nothing is saved: each run starts at level 1 with fresh puzzles.
 - A window that's too small shows a message in place of the pictures, and the game is kept.
 - Winning never hides the pictures. In a narrow window, the help on a finished floor leaves out the keys 1 to 9, which still work.

@@ -33,7 +33,7 @@ fn handle_keys(edit state: App) {
     if ui.is_pressed(arrow_key(direction)) { state.game.roll(direction) }
   }
 
-  if is_letter_pressed('u') or ui.is_pressed(:backspace) { state.game.undo() }
+  if is_letter_pressed('u') or is_backspace_pressed() { state.game.undo() }
   if is_letter_pressed('r') { state.game.restart() }
   if is_letter_pressed('n') { state.deal_at(state.level) }
   if ui.is_pressed(:enter) { state.advance() }
@@ -47,6 +47,11 @@ fn handle_keys(edit state: App) {
 // Caps Lock makes no difference.
 fn is_letter_pressed(letter: Char) -> Bool {
   ui.is_pressed(:char(letter)) or ui.is_pressed(:char(letter.upper_ascii()))
+}
+
+// Some terminals send Backspace as Ctrl-H.
+fn is_backspace_pressed() -> Bool {
+  ui.is_pressed(:backspace) or ui.is_pressed(:char('h'), mods: :ctrl)
 }
 
 fn header(state: App) {
