@@ -131,6 +131,10 @@ test "a window that's too small says so, and the game is still there afterward" 
   expect type_keys(edit state, "").contains("Moves 1")
 }
 
+test "it says so in a window with no row left for the pictures" {
+  expect screen_after("", each((80, 4), (40, 5), (20, 6))).contains("Enlarge")
+}
+
 fn keys_for(route: [Direction]) -> Text {
   route.map(direction => [up, right, down, left][Int(direction)]).join("")
 }
