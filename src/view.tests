@@ -150,6 +150,32 @@ test "the pictures fit the smallest windows that README.md names, before a win a
   expect help.trim().starts_with("Enter next") and help.ends_with("q quit")
 }
 
+fn has_pictures(screen: Str) -> Bool {
+  ["Floor", "Pattern", "Cube, unfolded"].all(title => screen.contains(title))
+}
+
+fn asks_for_room(screen: Str) -> Bool {
+  ["Enlarge", "window", "play."].all(word => screen.contains(word))
+}
+
+test "a window has either the pictures or the whole message, and a win never hides the pictures" {
+  var fresh = App(0)
+  fresh.deal_at(each(Level.one, :four, :nine))  // These have the three sizes of floor.
+  var won = copy fresh
+  _ = type_keys(edit won, keys_for(fresh.game.puzzle.solution))
+
+  // The message needs 7 columns for its longest word, and then 5 rows. It fits on one row of 27.
+  for columns in 7..=80 {
+    for rows in (if columns < 27 { 5 } else { 1 })..=24 {
+      before = type_keys(edit fresh, "", (columns, rows))
+      after = type_keys(edit won, "", (columns, rows))
+      expect has_pictures(before) != asks_for_room(before)
+      expect has_pictures(after) != asks_for_room(after)
+      expect has_pictures(after) or not has_pictures(before)
+    }
+  }
+}
+
 test "no size of window is a problem" (columns: u8, rows: u8) {
   expect not screen_after(right, (columns, rows)).contains("?")
 }
