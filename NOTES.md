@@ -22,6 +22,6 @@
 - After level 9, Enter deals another level 9.
 - Letter keys work in either case. Ctrl-H counts as Backspace, since some terminals send it for that key.
 - Nothing is saved: each run starts at level 1 with fresh puzzles.
-- A window that's too small shows a message in place of the pictures, and the game is kept.
+- A window that's too small shows a message in place of the pictures, over the header and the help if it has to. The game is kept, and the keys still work.
 - Winning never hides the pictures. In a narrow window, the help on a finished floor leaves out the keys 1 to 9, which still work.
 - The exit code is 0 after q, 130 after Ctrl-C, and 1 if there's no terminal.

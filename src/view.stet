@@ -6,7 +6,7 @@ import ./cube { Direction, Paint }
 import ./deal { Level }
 import ./drawing { Grid, muted, strong }
 import ./game { Game }
-import ./layout
+import ./layout { Layout }
 import ./search
 
 const success = Style { color: :green, bold: true }
@@ -23,7 +23,7 @@ pub fn show(edit state: App) {
 
   header(state)
   ui.label("")
-  ui.canvas((edit frame) => draw_pictures(edit frame, state.game))
+  pictures(state.game)
   ui.styled_text(status(state.game), wraps: false, align: :center)
   key_help(state)
 }
@@ -63,15 +63,25 @@ fn header(state: App) {
   })
 }
 
-fn draw_pictures(edit frame: Frame, current: Game) {
+fn pictures(current: Game) {
   pattern = current.puzzle.pattern
-  places = layout.fit(pattern.columns, pattern.rows, frame.columns, frame.rows)
-    else return frame.put(0, 0, "Enlarge the window to play.", strong)
+  ui.with_size((columns, rows) => {
+    if layout.fit(pattern.columns, pattern.rows, columns, rows) is some(places) {
+      ui.canvas((edit frame) => draw_pictures(edit frame, places, current))
+    } else {
+      // This floats over the screen, since the header and the help may have left no room for it.
+      ui.overlay(:center, width: :fill, () => {
+        ui.text("Enlarge the window to play.", style: strong, align: :center)
+      })
+    }
+  })
+}
 
+fn draw_pictures(edit frame: Frame, places: Layout, current: Game) {
   draw_title(edit frame, places.floor, "Floor")
   drawing.draw_board(edit frame, places.floor, current.board)
   draw_title(edit frame, places.pattern, "Pattern")
-  drawing.draw_floor(edit frame, places.pattern, pattern)
+  drawing.draw_floor(edit frame, places.pattern, current.puzzle.pattern)
   draw_title(edit frame, places.net, "Cube, unfolded")
   drawing.draw_net(edit frame, places.net, current.board.cube)
 }

@@ -176,6 +176,16 @@ test "a window has either the pictures or the whole message, and a win never hid
   }
 }
 
+test "a window that's resized looks like one that always had that size" (sizes: List<(u8, u8)>) {
+  var state = App(0), session = ui.Session.new((80, 24))
+  for (columns, rows) in sizes {
+    size: (Int, Int) = (columns / 2, rows / 8)  // These fall on both sides of too small.
+    session.resize(size)
+    frame = session.render((edit provider) => with ui.View = edit provider { show(edit state) })
+    expect frame.text() == render_after(edit state, "", size).text()
+  }
+}
+
 test "no size of window is a problem" (columns: u8, rows: u8) {
   expect not screen_after(right, (columns, rows)).contains("?")
 }
