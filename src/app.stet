@@ -30,6 +30,7 @@ pub fn App.advance(edit self) {
   claim if (old @game).is_won() {
     @level.number() == min((old @level).number() + 1, Level.all.size)
       and @level.is_met_by(@game.puzzle)
+      and @game.puzzle != old @game.puzzle
       and @game.moves.is_empty()
   } else {
     @level == old @level and @game == old @game
