@@ -2,6 +2,8 @@
 
 ## Open questions
 - **What happens when a painted face lands on a painted tile?** The spec says that the face "swaps its paint with that tile", and also that "everything else rides along". Here the two paints trade places, and "everything else" is read as the other five faces.
+- **Should a puzzle that's replaced by mistake be recoverable?** n or a digit drops the puzzle and its moves at once, and undo doesn't bring them back. The number pad's arrows are digits when Num Lock is on, so its ↑ jumps to level 8. The alternatives are to let undo take back a deal, or to ask first once a move has been made.
+- **Should the keys work while the window is too small?** They do, so the cube can be rolled unseen, but a digit can also go back to a level that fits. The alternative is to pause the arrows.
 
 ## Rules that must always hold
 1. The faces turn exactly as a real cube's would.

@@ -49,8 +49,9 @@ The proofs stop at the state of play. None says which key does what, or what's d
 - That a deal finds a puzzle, with its level's number of colors. It gives up after 60 patterns, and the tests expect at least a third of each level's patterns to give a puzzle. So a level whose par is out of reach fails the tests.
 - That a deal takes no wait. test/run.stet plays 50 puzzles in the built program by reading its screen, and fails if a deal averages over 250 ms. Measured by hand, the slowest of 2,000 deals at level 9 took 50 ms.
 - All that's drawn. src/reader.tests reads a screen by its lines, marks and colors alone. It reads back all 4,096 cubes on each tile of the smallest 4×4 floor and unfolded, and a few on larger tiles.
-- The keys. After each key of a generated game, the pictures, the header and the status line are compared with a separate, plain model (src/model.tests), in five sizes of window. Rolls, and par for short routes, are compared with that model too.
-- That the pictures fit in 80×14 and 54×22, that each run deals fresh puzzles, the exit codes, and that the terminal is put back.
+- The keys. After each key of a generated game, the pictures, the header and the status line are compared with a separate, plain model (src/model.tests), in five sizes of window, and with the keys sent in the ways that different terminals send them. Rolls, and par for short routes, are compared with that model too.
+- That the pictures fit in 80×14 and 54×22, that a window that's too small says so, and that a win never hides the pictures.
+- That each run deals fresh puzzles, the exit codes, and that the terminal is put back.
 
 ## What's checked as it runs
 Dealing and drawing aren't proved never to panic. Their indexes and sums that aren't proved safe are checked on every call. A panic there puts the game back as it was before that key, or ends the program if it's in the first deal.
