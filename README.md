@@ -16,9 +16,12 @@ Each arrow key tips the cube onto the next tile, and the face that lands swaps p
 | u or Backspace | Undo a move |
 | r | Restart this puzzle |
 | n | Deal another at this level |
+| p | Bring back the previous puzzle, as you left it |
 | Enter | Go on to the next level, once the floor is finished |
 | 1 to 9 | Choose a level |
 | q | Quit |
+
+Each deal sets the puzzle in hand aside, at the front of a line of up to nine, and a full line drops the one at its back. p brings back the one at the front and puts the one in hand at the back, so pressing it again and again visits them all. The line lasts until you quit.
 
 The paints are ▲ red, ≈ blue and ● yellow, so the game plays as well without color. On the floor, the cube is the box with double lines, seen from above. Beside it, it's unfolded around its base, and each arrow marks the face that its key will bring down:
 

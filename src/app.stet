@@ -1,10 +1,20 @@
-// A sitting: the level that the player has reached, and the puzzle in front of them. This module
-// knows nothing about the screen.
+// A sitting: the puzzle in the player's hand, its level, and the line of puzzles that they've set
+// aside. This module knows nothing about the screen.
 import random { Rng }
 import ./deal { Level }
 import ./game { Game }
 
-pub type App { pub game: Game, pub readonly level: Level, rng: Rng }
+const max_line_size = 9
+
+// A puzzle as the player left it.
+pub data SetAside { game: Game, level: Level }
+
+pub type App {
+  pub game: Game,
+  pub readonly level: Level,
+  pub readonly line: List<SetAside>,  // from front to back
+  rng: Rng,
+}
 
 pub fn App.new(seed: Int) -> App {
   claim result.level == :one and Level.one.is_met_by(result.game.puzzle)
@@ -12,17 +22,19 @@ pub fn App.new(seed: Int) -> App {
 
   var rng = random.new(seed)
   first = deal.deal(:one, none, edit rng)
-  App { game: Game(first), level: :one, rng }
+  App { game: Game(first), level: :one, line: [], rng }
 }
 
-// Replaces the puzzle with a fresh one of this level.
+// Deals a fresh puzzle of this level, and puts the one in hand at the front of the line.
 pub fn App.deal_at(edit self, level: Level) {
   claim @level == level and @game.moves.is_empty() and not @game.is_won()
   claim level.is_met_by(@game.puzzle) and @game.puzzle != old @game.puzzle
   claim terminates
 
-  @game = Game(deal.deal(level, @game.puzzle, edit @rng))
-  @level = level
+  dealt = Game(deal.deal(level, @game.puzzle, edit @rng))
+  replaced = @exchange(dealt, level)
+  @line.insert(0, replaced)
+  @line.truncate(max_line_size)
 }
 
 // Goes on to the next level, but only from a finished floor.
@@ -37,4 +49,18 @@ pub fn App.advance(edit self) {
   }
 
   if @game.is_won() { @deal_at(@level.next()) }
+}
+
+// Takes up the puzzle at the front of the line, if there is one, and puts the one in hand at the
+// back.
+pub fn App.bring_back(edit self) {
+  if @line.is_empty() { return }
+  front = @line.remove(0)
+  replaced = @exchange(front.game, front.level)
+  @line.push(replaced)
+}
+
+// Takes this puzzle in hand, and returns the one that was there.
+fn App.exchange(edit self, take next: Game, level: Level) -> SetAside {
+  SetAside { game: replace(edit @game, next), level: replace(edit @level, level) }
 }

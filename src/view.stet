@@ -36,6 +36,7 @@ fn handle_keys(edit state: App) {
   if is_letter_pressed('u') or is_backspace_pressed() { state.game.undo() }
   if is_letter_pressed('r') { state.game.restart() }
   if is_letter_pressed('n') { state.deal_at(state.level) }
+  if is_letter_pressed('p') { state.bring_back() }
   if ui.is_pressed(:enter) { state.advance() }
   for level in Level.all {
     if ui.is_pressed(:char(Char(u8('0' + level.number())))) { state.deal_at(level) }

@@ -115,14 +115,16 @@ test "Backspace undoes a move on a terminal that sends it as Ctrl-H" {
 }
 
 test "no other key changes the game or ends it" {
-  var state = app_with(".r./.../...", "..r/.../...")
-  _ = type_keys(edit state, right)
-  before = state.game
+  var state = App(0)
+  _ = type_keys(edit state, "n")
+  _ = roll(edit state)
+  (before, line) = (state.game, state.line)
 
   var session = ui.Session.new((80, 24))
-  session.send_keys("abcdefghijklmopstvwxyzABCDEFGHIJKLMOPSTVWXYZ0 :/?é\t\x1b[H\x1b[3~\x1b")
+  session.send_keys("abcdefghijklmostvwxyzABCDEFGHIJKLMOSTVWXYZ0 :/?é\t\x1b[H\x1b[3~\x1b")
   _ = session.render((edit provider) => with ui.View = edit provider { show(edit state) })
   expect state.game == before and state.level == :one and not session.has_quit()
+  expect state.line == line
 }
 
 test "a window that's too small says so, and the game is still there afterward" {
@@ -137,6 +139,12 @@ test "it says so in a window with no row left for the pictures" {
 
 fn keys_for(route: [Direction]) -> Text {
   route.map(direction => [up, right, down, left][Int(direction)]).join("")
+}
+
+// Types the next arrows of the solution, which can't bump the edge.
+fn roll(edit state: App, times: Size = 1, size: (Int, Int) = (80, 24)) -> Text {
+  done = state.game.moves.size
+  type_keys(edit state, keys_for(state.game.puzzle.solution[done..done + times]), size)
 }
 
 test "the pictures fit the smallest windows that README.md names, before a win and after it" {
@@ -214,6 +222,72 @@ test "n never deals the puzzle that it replaces" {
     state.deal_at(:one)
     expect state.game.puzzle != before
   }
+}
+
+// The header, the pictures and the status line, without the rows that name keys.
+fn puzzle_on(screen: Str) -> Text {
+  lines = screen.lines()
+  lines[0] + "\n" + lines[2..lines.size - 1].join("\n")
+}
+
+fn puzzle_after(edit state: App, keys: Str) -> Text { puzzle_on(type_keys(edit state, keys)) }
+
+test "p does nothing until a puzzle has been set aside" {
+  var state = App(0)
+  before = roll(edit state)
+  expect before.contains("Level 1   Moves 1")
+  expect type_keys(edit state, each("p", "P")) == before
+}
+
+test "p visits each puzzle that was replaced, the latest first, and returns to where it began" {
+  var state = App(0)
+  first = puzzle_after(edit state, "")
+  _ = type_keys(edit state, "5")
+  five = puzzle_on(roll(edit state, 3))
+  expect five.contains("Level 5   Moves 3")
+
+  eight = puzzle_after(edit state, "8")
+  six = puzzle_after(edit state, "6")
+  two = puzzle_after(edit state, "2")
+  expect puzzle_after(edit state, "u") == two
+  for expected in [six, eight, five, first, two] {
+    expect puzzle_after(edit state, "p") == expected
+  }
+}
+
+test "undo and restart work on a puzzle that's brought back" {
+  var state = App(0)
+  dealt = puzzle_after(edit state, "5")
+  second = puzzle_on(roll(edit state, 2))
+  third = puzzle_on(roll(edit state))
+  expect puzzle_after(edit state, "nP") == third and third.contains("Level 5   Moves 3")
+  expect puzzle_after(edit state, "u") == second
+  expect puzzle_after(edit state, "r") == dealt
+}
+
+test "a finished puzzle comes back finished, and Enter goes on from its level" {
+  var state = App(0)
+  won = puzzle_on(roll(edit state, 4))
+  expect won.contains("Level 1   Moves 4")
+  expect won.contains("Perfect! Solved in 4 moves, which is par.")
+
+  expect type_keys(edit state, "\r").contains("Level 2   Moves 0")
+  for key in ["p", up, right, down, left] { expect puzzle_after(edit state, key) == won }
+  expect type_keys(edit state, "\r").contains("Level 2   Moves 0")
+}
+
+test "the line holds nine puzzles, and a tenth drops the one at the back" {
+  (more_deals, levels) = each((7, "3333333913"), (8, "3333333393"))
+  var state = App(0)
+  last_dealt = type_keys(edit state, "93" + "n".repeat(more_deals))
+  for level in levels.chars { expect type_keys(edit state, "p").contains("Level {level}") }
+  expect type_keys(edit state, "") == last_dealt
+}
+
+test "the puzzle that p has just put at the back of a full line is the one that a deal drops" {
+  var state = App(0)
+  expect type_keys(edit state, "n23456789pn").contains("Level 8")
+  for level in "8765432118".chars { expect type_keys(edit state, "p").contains("Level {level}") }
 }
 
 // What a player who followed the rules on paper would have: the plain model of the puzzle as it was
@@ -304,6 +378,7 @@ type Keystroke =
   | backspace
   | restart
   | another
+  | previous
   | enter
   | choose(Level)
   | solve
@@ -312,7 +387,7 @@ type Keystrokes = List<Keystroke> where it.size <= 40
 
 // Presses each key in the game and follows it on paper, and compares the whole screen after each.
 fn play_along(seed: Int, keystrokes: [Keystroke], size: (Int, Int), keyboard: Keyboard) {
-  var state = App(seed), notes = Notebook(1, state.game.puzzle)
+  var state = App(seed), notes = Notebook(1, state.game.puzzle), line = Deque<Notebook>()
   for keystroke in keystrokes {
     var keys = "", new_level: Int? = none
     match keystroke {
@@ -335,6 +410,11 @@ fn play_along(seed: Int, keystrokes: [Keystroke], size: (Int, Int), keyboard: Ke
         expect notes.tiles_to_go() == 0
       }
       :another => (keys, new_level) = (keyboard.letter("n"), notes.level)
+      :previous => {
+        keys = keyboard.letter("p")
+        line.push_back(notes)
+        notes = line.pop_front() else panic("one was just added")
+      }
       :choose(level) => (keys, new_level) = ("{Int(level) + 1}", Int(level) + 1)
       :enter => {
         keys = keyboard.enter
@@ -345,6 +425,8 @@ fn play_along(seed: Int, keystrokes: [Keystroke], size: (Int, Int), keyboard: Ke
     frame = render_after(edit state, keys, size)
     if new_level is some(number) {
       expect state.game.puzzle != notes.dealt
+      line.push_front(notes)
+      if line.size == 10 { _ = line.pop_back() }
       notes = Notebook(number, state.game.puzzle)
     }
 
@@ -366,7 +448,7 @@ test "after any keys, the whole screen shows the game as it is" (
 test "so it does after each key, however the terminal sends it" {
   rolls = Direction.all.map(direction => Keystroke.arrow(direction))
   rest: List<Keystroke> = [:undo, :backspace, :restart, :another, :solve, :enter, :choose(:five)]
-  play_along(0, rolls + rolls + rest, (80, 24), each(Keyboard.all))
+  play_along(0, rolls + rolls + rest + [Keystroke.previous], (80, 24), each(Keyboard.all))
 }
 
 // Generated lists are mostly short, and leave the cube near where it started.
@@ -378,4 +460,15 @@ test "so it does on a long walk at every level, and after the win that follows" 
     ending: List<Keystroke> = [:solve, :arrow(:north), :arrow(:south), :undo, :solve, :enter]
     play_along(seed, [Keystroke.choose(level)] + walk + ending, size, :xterm)
   }
+}
+
+// Generated lists seldom fill the line, or go all the way around it.
+test "so it does while puzzles in every state of play go around a full line" {
+  seed = each(0..5)
+  var rng = random.new(seed)
+  others: List<Keystroke> = [:undo, :solve, :enter, :another, :choose(:one), :choose(:six)]
+  choices = others
+    + Direction.all.map(direction => Keystroke.arrow(direction))
+    + List.filled(5, Keystroke.previous)
+  play_along(seed, List.filled_by(400, _ => choices[rng.below(choices.size)]), (80, 24), :xterm)
 }
