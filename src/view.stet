@@ -22,7 +22,7 @@ pub fn show(edit state: App) {
   handle_keys(edit state)
 
   header(state)
-  ui.label("")
+  previous_help(state)
   pictures(state.game)
   ui.styled_text(status(state.game), wraps: false, align: :center)
   key_help(state)
@@ -136,6 +136,15 @@ fn swatch(paint: Paint) -> Run {
   Run { text: " {drawing.mark(paint)} ", style: drawing.paint_style(paint) }
 }
 
+// This row is there even while it's blank, so naming p never takes a row from the pictures. In the
+// help at the bottom it would, by making that wrap in a narrow window.
+fn previous_help(state: App) {
+  runs = if state.line.is_empty() { List<Run>() } else { key_runs("p", "previous puzzle") }
+  ui.row(height: :fixed(1), padding: (1, 0), () => {
+    ui.styled_text(runs, wraps: false, align: :right, width: :fill)
+  })
+}
+
 fn key_help(state: App) {
   ui.with_size(height: :fit, (columns, _) => {
     // The help is longer on a finished floor. If that made it wrap, it would take a row from the
@@ -164,9 +173,12 @@ fn help_runs(state: App, has_levels: Bool) -> List<Run> {
   for (key, action) in keys {
     if key == "1-9" and not has_levels { continue }
     if not runs.is_empty() { runs.push(Run { text: "  " }) }
-    runs.push(Run { text: key, style: strong })
-    runs.push(Run { text: " {action}", style: muted })
+    runs.append(key_runs(key, action))
   }
 
   runs
+}
+
+fn key_runs(key: Str, action: Str) -> List<Run> {
+  [Run { text: key, style: strong }, Run { text: " {action}", style: muted }]
 }

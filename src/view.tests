@@ -180,6 +180,9 @@ test "a window has either the pictures or the whole message, and a win never hid
       expect has_pictures(before) != asks_for_room(before)
       expect has_pictures(after) != asks_for_room(after)
       expect has_pictures(after) or not has_pictures(before)
+      for screen in [before, after] {
+        expect screen.contains("p previous puzzle") or not has_pictures(screen)
+      }
     }
   }
 }
@@ -355,6 +358,26 @@ fn expected_status(notes: Notebook) -> Text {
   change + if to_go == 1 { "1 tile to go" } else { "{to_go} tiles to go" }
 }
 
+test "the smallest windows have whole pictures and name every key, before a win and after it" {
+  (size, help_after_win) = each(
+    ((54, 22), "Enter next puzzle u undo r restart n new q quit"),
+    ((80, 14), "Enter next puzzle u undo r restart n new 1-9 level q quit"),
+  )
+
+  var state = App(0)
+  dealt = Screen(render_after(edit state, "9", size))
+  var notes = Notebook(9, state.game.puzzle)
+  expect_screen_to_show(dealt, notes)
+  expect dealt.words(1) == "p previous puzzle"
+  expect dealt.words(-1) == "←↑↓→ roll u undo r restart n new 1-9 level q quit"
+
+  won = Screen(render_after(edit state, keys_for(notes.dealt.solution), size))
+  for direction in state.game.puzzle.solution { notes.roll(direction) }
+  expect_screen_to_show(won, notes)
+  expect won.words(1) == "p previous puzzle" and won.words(-2).starts_with("Perfect!")
+  expect won.words(-1) == help_after_win
+}
+
 // Terminals disagree about what a key sends. Between them, these rows have each common way to send
 // the keys in README.md. "\x1bOM" is the keypad's Enter.
 table Keyboard | before_arrow: Str | backspace: Str | enter: Str | has_caps_lock: Bool {
@@ -430,7 +453,9 @@ fn play_along(seed: Int, keystrokes: [Keystroke], size: (Int, Int), keyboard: Ke
       notes = Notebook(number, state.game.puzzle)
     }
 
-    expect_screen_to_show(Screen(frame), notes)
+    screen = Screen(frame)
+    expect_screen_to_show(screen, notes)
+    expect screen.words(1) == if line.is_empty() { "" } else { "p previous puzzle" }
   }
 }
 
