@@ -5,7 +5,7 @@ A puzzle for the terminal. Roll a cube that lifts and lays down paint, and make 
     stet build
     tmp/main
 
-It needs a UTF-8 terminal of at least 80×14 or 54×22. The floor grows to fill a larger one.
+It needs a UTF-8 terminal of at least 80×14 or 54×22. The floor grows to fill a larger one. While the window is too small to show the puzzle, the arrows, undo and restart do nothing.
 
 ## How to play
 Each arrow key tips the cube onto the next tile, and the face that lands swaps paint with that tile. You win when the floor matches the pattern, wherever the cube ends up. Par is the fewest moves that it can be done in.

@@ -23,18 +23,13 @@ pub fn show(edit state: App) {
 
   header(state)
   previous_help(state)
-  pictures(state.game)
+  play_area(edit state.game)
   ui.styled_text(status(state.game), wraps: false, align: :center)
   key_help(state)
 }
 
+// These keys work in a window of any size, so that the player can go to a level that fits.
 fn handle_keys(edit state: App) {
-  for direction in Direction.all {
-    if ui.is_pressed(arrow_key(direction)) { state.game.roll(direction) }
-  }
-
-  if is_letter_pressed('u') or is_backspace_pressed() { state.game.undo() }
-  if is_letter_pressed('r') { state.game.restart() }
   if is_letter_pressed('n') { state.deal_at(state.level) }
   if is_letter_pressed('p') { state.bring_back() }
   if ui.is_pressed(:enter) { state.advance() }
@@ -43,6 +38,15 @@ fn handle_keys(edit state: App) {
   }
 
   if is_letter_pressed('q') { ui.quit() }
+}
+
+fn handle_play_keys(edit current: Game) {
+  for direction in Direction.all {
+    if ui.is_pressed(arrow_key(direction)) { current.roll(direction) }
+  }
+
+  if is_letter_pressed('u') or is_backspace_pressed() { current.undo() }
+  if is_letter_pressed('r') { current.restart() }
 }
 
 // Caps Lock makes no difference.
@@ -64,10 +68,13 @@ fn header(state: App) {
   })
 }
 
-fn pictures(current: Game) {
+// The pictures, and the keys that work only while they show. The view is laid out again after each
+// key, so one that comes right behind a deal is judged by the new puzzle.
+fn play_area(edit current: Game) {
   pattern = current.puzzle.pattern
   ui.with_size((columns, rows) => {
     if layout.fit(pattern.columns, pattern.rows, columns, rows) is some(places) {
+      handle_play_keys(edit current)
       ui.canvas((edit frame) => draw_pictures(edit frame, places, current))
     } else {
       // This floats over the screen, since the header and the help may have left no room for it.

@@ -129,7 +129,8 @@ test "no other key changes the game or ends it" {
 
 test "a window that's too small says so, and the game is still there afterward" {
   var state = app_with(".r./.../...", "..r/.../...")
-  expect type_keys(edit state, right, (30, 8)).contains("Enlarge the window")
+  _ = type_keys(edit state, right)
+  expect type_keys(edit state, "", (30, 8)).contains("Enlarge the window")
   expect type_keys(edit state, "").contains("Moves 1")
 }
 
@@ -291,6 +292,109 @@ test "the puzzle that p has just put at the back of a full line is the one that 
   var state = App(0)
   expect type_keys(edit state, "n23456789pn").contains("Level 8")
   for level in "8765432118".chars { expect type_keys(edit state, "p").contains("Level {level}") }
+}
+
+// A window that stays open from one key to the next, as a real one does.
+type Window { state: App, session: ui.Session }
+
+fn Window.new(seed: Int = 0) -> Window {
+  Window { state: App(seed), session: ui.Session.new((80, 24)) }
+}
+
+fn Window.press(edit self, keys: Str) -> Text {
+  @session.send_keys(keys)
+  @session.render((edit provider) => with ui.View = edit provider { show(edit @state) }).text()
+}
+
+const play_keys = [up, right, down, left, "u", "U", "\x7f", "\x08", "r", "R"]
+
+test "the arrows, undo and restart do nothing behind the message, then or later" {
+  var window = Window()
+  _ = window.press("5")
+  before = window.press(keys_for(window.state.game.puzzle.solution[..2]))
+  expect before.contains("Moves 2")
+
+  // The keys come before the smaller window has been drawn.
+  window.session.resize((30, 8))
+  expect asks_for_room(window.press(each(Text(each(play_keys)), play_keys.join(""))))
+
+  window.session.resize((80, 24))
+  expect window.press("") == before
+  expect window.press("u").contains("Moves 1")
+}
+
+test "keys that arrive together are each judged by the puzzle that's then in hand" {
+  var window = Window()
+  window.session.resize((80, 12))
+  (arrows, first_roll) = (keys_for(Direction.all), keys_for(window.state.game.puzzle.solution[..1]))
+
+  hidden = window.press("9" + arrows)
+  expect asks_for_room(hidden) and hidden.contains("Level 9   Moves 0")
+  back = window.press("p")
+  expect has_pictures(back) and back.contains("Level 1   Moves 0")
+  expect window.press(first_roll).contains("Level 1   Moves 1")
+
+  expect window.press("p" + arrows + "pu").contains("Level 1   Moves 0")
+  expect window.press("p").contains("Level 9   Moves 0")
+}
+
+test "Enter, n, the digits, p and q work behind the message" {
+  var window = Window()
+  _ = window.press(keys_for(window.state.game.puzzle.solution))
+  window.session.resize(each((30, 8), (80, 4), (0, 0)))
+  for (key, level, set_aside) in [("\r", 2, 1), ("n", 2, 2), ("7", 7, 3), ("p", 2, 3)] {
+    expect not has_pictures(window.press(key))
+    expect window.state.level.number() == level and window.state.line.size == set_aside
+  }
+
+  _ = window.press("q")
+  expect window.session.has_quit()
+}
+
+test "in each size of window, play goes on exactly when the pictures show" {
+  var played = App(0)
+  played.deal_at(each(Level.one, :four, :nine))
+  route = played.game.puzzle.solution
+  (rolls, key) = each((1, keys_for(route[1..2])), (1, "r"), (route.size, "u"))
+  _ = roll(edit played, rolls)
+
+  // Pictures first fit somewhere in these ranges, at every level.
+  for columns in 36..=80 {
+    for rows in 10..=24 {
+      var state = copy played
+      is_seen = has_pictures(type_keys(edit state, "", (columns, rows)))
+      _ = render_after(edit state, key, (columns, rows))
+      expect (state.game != played.game) == is_seen
+    }
+  }
+}
+
+// Each byte picks a size of window, or a key.
+type Burst { size: u8, keys: List<u8> } where keys.size <= 12
+type Bursts = List<Burst> where it.size <= 8
+
+test "keys do the same together as one by one, and never play a hidden puzzle" (
+  seed: Int,
+  bursts: Bursts,
+) {
+  sizes = [(80, 12), (80, 24), (30, 8), (52, 20)]  // The first and last fit only some puzzles.
+  all_keys = [up, right, down, left, "u", "r", "1", "6", "n", "p", "p"]
+  var together = Window(seed), apart = Window(seed)
+  for burst in bursts {
+    keys = burst.keys.map(pick => all_keys[pick % all_keys.size])
+    together.session.resize(sizes[burst.size % sizes.size])
+    apart.session.resize(sizes[burst.size % sizes.size])
+
+    var screen = apart.press("")
+    for key in keys {
+      (before, is_paused) = (apart.state.game, asks_for_room(screen) and play_keys.has(key))
+      screen = apart.press(key)
+      if is_paused { expect apart.state.game == before }
+    }
+
+    expect together.press(keys.join("")) == screen
+    expect together.state.game == apart.state.game and together.state.line == apart.state.line
+  }
 }
 
 // What a player who followed the rules on paper would have: the plain model of the puzzle as it was
