@@ -2,6 +2,7 @@
 import sockets { FakeSignals }
 import system { FakeEnv, FakeLog, FakeStdin, FakeStdout }
 import unix { FakeTerminal }
+import extra/tui
 
 with Env = FakeEnv.new(),
   Log = FakeLog.new(),
@@ -37,8 +38,42 @@ test "each run starts at level 1, and deals its own puzzles" {
   expect second.contains("Level 1")
 }
 
+// Wherever the cube is, at least two of these roll it.
+const arrows = "\x1b[A\x1b[C\x1b[B\x1b[D"
+
+// Runs the game for a minute, and returns what's on the screen when q is pressed.
+fn last_screen() -> Text {
+  Stdin.after(1m, "q")
+  expect main() == 0
+
+  leave_screen = "\x1b[?1049l"
+  var screen = tui.Pane.new(80, 24, 0)
+  _ = screen.push(Stdout.out.cut_bytes(leave_screen).0)
+  screen.frame(0).text()
+}
+
+test "arrows that arrive with a deal don't roll a cube that doesn't fit" {
+  run_as_written()
+  Terminal.rows = 12
+  Stdin.after(1s, "9" + arrows + "pp" + arrows)
+  screen = last_screen()
+  expect screen.contains("Enlarge the window") and screen.contains("Level 9   Moves 0")
+}
+
+test "arrows that were pressed behind the message aren't played once it's gone" {
+  run_as_written()
+  Terminal.after(1s, 30, 8)
+  Signals.after(1s, :winch)
+  Stdin.after(2s, arrows)
+  Terminal.after(3s, 80, 24)
+  Signals.after(3s, :winch)
+  screen = last_screen()
+  expect screen.contains("Pattern") and screen.contains("Level 1   Moves 0")
+}
+
 test "Ctrl-C isn't a success" {
   run_as_written()
+  Terminal.rows = each(24, 8)  // It works behind the message too.
   Stdin.after(1s, "\x03")
   expect main() == 130
 }
