@@ -71,6 +71,29 @@ test "arrows that were pressed behind the message aren't played once it's gone" 
   expect screen.contains("Pattern") and screen.contains("Level 1   Moves 0")
 }
 
+// A terminal's signal and its keys come by different ways, so a key can overtake the signal.
+test "an arrow is judged by the window as it is, even before the signal of a resize comes" {
+  run_as_written()
+  Terminal.after(1s, 30, 8)
+  Stdin.after(2s, each("\x1b[A", "\x1b[B"))  // At most one of these bumps the edge.
+  Signals.after(3s, :winch)
+  Terminal.after(4s, 80, 24)
+  Signals.after(4s, :winch)
+  expect last_screen().contains("Level 1   Moves 0")
+}
+
+test "restart does nothing in a window that has grown, until the pictures have been drawn there" {
+  run_as_written()
+  Stdin.after(1s, arrows)
+  Terminal.after(2s, 30, 8)
+  Signals.after(2s, :winch)
+  Terminal.after(3s, 80, 24)
+  Stdin.after(4s, "r")
+  Signals.after(5s, :winch)
+  screen = last_screen()
+  expect screen.contains("Pattern") and not screen.contains("Moves 0")
+}
+
 test "Ctrl-C isn't a success" {
   run_as_written()
   Terminal.rows = each(24, 8)  // It works behind the message too.

@@ -18,14 +18,32 @@ table arrow_key(direction: Direction) -> Key {
   :west  => :left
 }
 
-pub fn show(edit state: App) {
+// `window` is the terminal's columns and rows right now. `ui.with_size` wouldn't do, as it gives
+// the size that was last drawn, and a key can arrive between a resize and the next drawing.
+pub fn show(edit state: App, window: (Size, Size)) {
+  // The view runs again for each key, so one right behind a deal is judged by the new puzzle.
+  if picture_places(state, window) is not none { handle_play_keys(edit state.game) }
   handle_keys(edit state)
 
   header(state)
   previous_help(state)
-  play_area(edit state.game)
+  pictures(state.game, picture_places(state, window))
   ui.styled_text(status(state.game), wraps: false, align: :center)
-  key_help(state)
+  ui.styled_text(key_help(state, window.0), align: :center)
+}
+
+// The header, the row that names p, and the status line.
+const fixed_rows = 3
+
+// Returns none if the window is too small to show the puzzle in hand.
+fn picture_places(state: App, window: (Size, Size)) -> Layout? {
+  (columns, rows) = window
+
+  // The help wraps at most once in a window that's wide enough for any pictures.
+  help_rows = if width_of(key_help(state, columns)) <= columns { 1 } else { 2 }
+  rows_left = try Size.of(rows - fixed_rows - help_rows)
+  pattern = state.game.puzzle.pattern
+  layout.fit(pattern.columns, pattern.rows, columns, rows_left)
 }
 
 // These keys work in a window of any size, so that the player can go to a level that fits.
@@ -68,21 +86,17 @@ fn header(state: App) {
   })
 }
 
-// The pictures, and the keys that work only while they show. The view is laid out again after each
-// key, so one that comes right behind a deal is judged by the new puzzle.
-fn play_area(edit current: Game) {
-  pattern = current.puzzle.pattern
-  ui.with_size((columns, rows) => {
-    if layout.fit(pattern.columns, pattern.rows, columns, rows) is some(places) {
-      handle_play_keys(edit current)
-      ui.canvas((edit frame) => draw_pictures(edit frame, places, current))
-    } else {
-      // This floats over the screen, since the header and the help may have left no room for it.
-      ui.overlay(:center, width: :fill, () => {
-        ui.text("Enlarge the window to play.", style: strong, align: :center)
-      })
-    }
-  })
+fn pictures(current: Game, places: Layout?) {
+  if places is some(found) {
+    ui.canvas((edit frame) => draw_pictures(edit frame, found, current))
+  } else {
+    ui.spacer()
+
+    // This floats over the screen, since the header and the help may have left no room for it.
+    ui.overlay(:center, width: :fill, () => {
+      ui.text("Enlarge the window to play.", style: strong, align: :center)
+    })
+  }
 }
 
 fn draw_pictures(edit frame: Frame, places: Layout, current: Game) {
@@ -152,18 +166,15 @@ fn previous_help(state: App) {
   })
 }
 
-fn key_help(state: App) {
-  ui.with_size(height: :fit, (columns, _) => {
-    // The help is longer on a finished floor. If that made it wrap, it would take a row from the
-    // pictures, which may have none to spare.
-    var runs = help_runs(state, has_levels: true)
-    if state.game.is_won() and runs.sum(run => run.text.char_count()) > columns {
-      runs = help_runs(state, has_levels: false)
-    }
-
-    ui.styled_text(runs, align: :center)
-  })
+fn key_help(state: App, columns: Size) -> List<Run> {
+  // The help is longer on a finished floor. If that made it wrap, it would take a row from the
+  // pictures, which may have none to spare.
+  runs = help_runs(state, has_levels: true)
+  if state.game.is_won() and width_of(runs) > columns { return help_runs(state, has_levels: false) }
+  runs
 }
+
+fn width_of(runs: [Run]) -> Int { runs.sum(run => run.text.char_count()) }
 
 fn help_runs(state: App, has_levels: Bool) -> List<Run> {
   onward = if state.level.next() == state.level { "next puzzle" } else { "next level" }

@@ -14,7 +14,7 @@ const left = "\x1b[D"
 fn render_after(edit state: App, keys: Str, size: (Int, Int)) -> Frame {
   var session = ui.Session.new(size)
   session.send_keys(keys)
-  session.render((edit provider) => with ui.View = edit provider { show(edit state) })
+  session.render((edit provider) => with ui.View = edit provider { show(edit state, size) })
 }
 
 // Types these keys, and returns the text on the screen.
@@ -122,7 +122,7 @@ test "no other key changes the game or ends it" {
 
   var session = ui.Session.new((80, 24))
   session.send_keys("abcdefghijklmostvwxyzABCDEFGHIJKLMOSTVWXYZ0 :/?é\t\x1b[H\x1b[3~\x1b")
-  _ = session.render((edit provider) => with ui.View = edit provider { show(edit state) })
+  _ = session.render((edit provider) => with ui.View = edit provider { show(edit state, (80, 24)) })
   expect state.game == before and state.level == :one and not session.has_quit()
   expect state.line == line
 }
@@ -193,7 +193,8 @@ test "a window that's resized looks like one that always had that size" (sizes: 
   for (columns, rows) in sizes {
     size: (Int, Int) = (columns / 2, rows / 8)  // These fall on both sides of too small.
     session.resize(size)
-    frame = session.render((edit provider) => with ui.View = edit provider { show(edit state) })
+    frame =
+      session.render((edit provider) => with ui.View = edit provider { show(edit state, size) })
     expect frame.text() == render_after(edit state, "", size).text()
   }
 }
@@ -295,15 +296,22 @@ test "the puzzle that p has just put at the back of a full line is the one that 
 }
 
 // A window that stays open from one key to the next, as a real one does.
-type Window { state: App, session: ui.Session }
+type Window { state: App, session: ui.Session, size: (Int, Int) }
 
 fn Window.new(seed: Int = 0) -> Window {
-  Window { state: App(seed), session: ui.Session.new((80, 24)) }
+  Window { state: App(seed), session: ui.Session.new((80, 24)), size: (80, 24) }
+}
+
+fn Window.resize(edit self, size: (Int, Int)) {
+  @session.resize(size)
+  @size = size
 }
 
 fn Window.press(edit self, keys: Str) -> Text {
   @session.send_keys(keys)
-  @session.render((edit provider) => with ui.View = edit provider { show(edit @state) }).text()
+  @session
+    .render((edit provider) => with ui.View = edit provider { show(edit @state, @size) })
+    .text()
 }
 
 const play_keys = [up, right, down, left, "u", "U", "\x7f", "\x08", "r", "R"]
@@ -315,17 +323,17 @@ test "the arrows, undo and restart do nothing behind the message, then or later"
   expect before.contains("Moves 2")
 
   // The keys come before the smaller window has been drawn.
-  window.session.resize((30, 8))
+  window.resize((30, 8))
   expect asks_for_room(window.press(each(Text(each(play_keys)), play_keys.join(""))))
 
-  window.session.resize((80, 24))
+  window.resize((80, 24))
   expect window.press("") == before
   expect window.press("u").contains("Moves 1")
 }
 
 test "keys that arrive together are each judged by the puzzle that's then in hand" {
   var window = Window()
-  window.session.resize((80, 12))
+  window.resize((80, 12))
   (arrows, first_roll) = (keys_for(Direction.all), keys_for(window.state.game.puzzle.solution[..1]))
 
   hidden = window.press("9" + arrows)
@@ -341,7 +349,7 @@ test "keys that arrive together are each judged by the puzzle that's then in han
 test "Enter, n, the digits, p and q work behind the message" {
   var window = Window()
   _ = window.press(keys_for(window.state.game.puzzle.solution))
-  window.session.resize(each((30, 8), (80, 4), (0, 0)))
+  window.resize(each((30, 8), (80, 4), (0, 0)))
   for (key, level, set_aside) in [("\r", 2, 1), ("n", 2, 2), ("7", 7, 3), ("p", 2, 3)] {
     expect not has_pictures(window.press(key))
     expect window.state.level.number() == level and window.state.line.size == set_aside
@@ -382,8 +390,8 @@ test "keys do the same together as one by one, and never play a hidden puzzle" (
   var together = Window(seed), apart = Window(seed)
   for burst in bursts {
     keys = burst.keys.map(pick => all_keys[pick % all_keys.size])
-    together.session.resize(sizes[burst.size % sizes.size])
-    apart.session.resize(sizes[burst.size % sizes.size])
+    together.resize(sizes[burst.size % sizes.size])
+    apart.resize(sizes[burst.size % sizes.size])
 
     var screen = apart.press("")
     for key in keys {
