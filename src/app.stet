@@ -15,10 +15,18 @@ pub type App {
   pub readonly line: List<SetAside>,  // from front to back
   rng: Rng,
 }
+  claim @line.size <= 9
+
+spec fn App.in_hand(self) -> SetAside { SetAside { game: @game, level: @level } }
+
+// How many of the player's puzzles, in hand or in the line, are just like this one.
+spec fn App.copies_of(self, wanted: SetAside) -> Int {
+  ([@in_hand()] + @line).count(kept => kept == wanted)
+}
 
 pub fn App.new(seed: Int) -> App {
   claim result.level == :one and Level.one.is_met_by(result.game.puzzle)
-  claim result.game.moves.is_empty()
+  claim result.game.moves.is_empty() and result.line.is_empty()
 
   var rng = random.new(seed)
   first = deal.deal(:one, none, edit rng)
@@ -30,6 +38,9 @@ pub fn App.deal_at(edit self, level: Level) {
   claim @level == level and @game.moves.is_empty() and not @game.is_won()
   claim level.is_met_by(@game.puzzle) and @game.puzzle != old @game.puzzle
   claim terminates
+
+  // Only the puzzle at the back of a full line is lost.
+  claim @line == [(old self).in_hand()] + (old @line)[..min((old @line).size, 8)]
 
   dealt = Game(deal.deal(level, @game.puzzle, edit @rng))
   replaced = @exchange(dealt, level)
@@ -44,8 +55,9 @@ pub fn App.advance(edit self) {
       and @level.is_met_by(@game.puzzle)
       and @game.puzzle != old @game.puzzle
       and @game.moves.is_empty()
+      and @line == [(old self).in_hand()] + (old @line)[..min((old @line).size, 8)]
   } else {
-    @level == old @level and @game == old @game
+    @level == old @level and @game == old @game and @line == old @line
   }
 
   if @game.is_won() { @deal_at(@level.next()) }
@@ -54,6 +66,12 @@ pub fn App.advance(edit self) {
 // Takes up the puzzle at the front of the line, if there is one, and puts the one in hand at the
 // back.
 pub fn App.bring_back(edit self) {
+  claim never panics
+  claim [@in_hand()] + @line == old @line + [(old self).in_hand()]
+
+  // No puzzle is lost, repeated or changed.
+  claim every kept: SetAside { @copies_of(kept) == (old self).copies_of(kept) }
+
   if @line.is_empty() { return }
   front = @line.remove(0)
   replaced = @exchange(front.game, front.level)

@@ -21,6 +21,11 @@ table arrow_key(direction: Direction) -> Key {
 // `window` is the terminal's columns and rows right now. `ui.with_size` wouldn't do, as it gives
 // the size that was last drawn, and a key can arrive between a resize and the next drawing.
 pub fn show(edit state: App, window: (Size, Size)) {
+  // Nothing is rolled, undone or restarted unless places have just been found for the pictures.
+  claim before Game.roll(_, _) { last picture_places(_, window) returned some(_) }
+  claim before Game.undo(_) { last picture_places(_, window) returned some(_) }
+  claim before Game.restart(_) { last picture_places(_, window) returned some(_) }
+
   // The view runs again for each key, so one right behind a deal is judged by the new puzzle.
   if picture_places(state, window) is not none { handle_play_keys(edit state.game) }
   handle_keys(edit state)
