@@ -101,6 +101,14 @@ fn main() {
     level = level.next()
   }
 
+  // The last puzzle comes back finished, from behind the deals that stray keys make.
+  terminal.add("862".bytes)
+  wait_for(terminal, edit screen, "Level 2   Moves 0")
+  for shown in ["Level 6   Moves 0", "Level 8   Moves 0", "Level 9   Moves 0", "Perfect!"] {
+    terminal.add("p".bytes)
+    wait_for(terminal, edit screen, shown)
+  }
+
   terminal.add("q".bytes)
 
   // Read to the end, since it can't end while the terminal's buffer is full.
