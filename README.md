@@ -43,6 +43,9 @@ The levels go from one color on a 3×3 floor with a par of 4, to three colors on
 - A deal can't run forever. It ends with a puzzle or with a panic, and the proof doesn't say which, or how soon.
 - The board is always what the counted moves make of the puzzle, and it's won exactly when the floor is the pattern. Undo takes back just the last move, and restart all of them. Rolling, undoing and restarting never panic (src/game.stet).
 - Play starts at level 1. The step that Enter takes does nothing until the floor is finished. Then it goes on to the next level, or to another puzzle of the last (src/app.stet).
+- The line starts empty, and never has more than nine puzzles. A deal puts the puzzle in hand at its front, and loses only the one at the back of a full line (src/app.stet).
+- The step that p takes brings back the puzzle at the front, exactly as it was left, with its level, its moves and its true par, and puts the one in hand at the back. It never loses, repeats or changes a puzzle, and never panics (src/app.stet).
+- The screen's code rolls, undoes or restarts only after it has found places for the pictures (src/view.stet). That it looks for them in the real window, for the puzzle in hand, and finds them just when the pictures show, is only tested.
 - The message for a win begins with "Perfect!" exactly when no route is shorter (src/view.stet). The numbers in it, and that it reaches the screen, are only tested.
 - In a window of any size, the places chosen for the three pictures are inside it and don't overlap (src/layout.stet). That places are found, and that the drawing keeps to them, is only tested.
 
@@ -52,8 +55,9 @@ The proofs stop at the state of play. None says which key does what, or what's d
 - That a deal finds a puzzle, with its level's number of colors. It gives up after 60 patterns, and the tests expect at least a third of each level's patterns to give a puzzle. So a level whose par is out of reach fails the tests.
 - That a deal takes no wait. test/run.stet plays 50 puzzles in the built program by reading its screen, and fails if a deal averages over 250 ms. Measured by hand, the slowest of 2,000 deals at level 9 took 50 ms.
 - All that's drawn. src/reader.tests reads a screen by its lines, marks and colors alone. It reads back all 4,096 cubes on each tile of the smallest 4×4 floor and unfolded, and a few on larger tiles.
-- The keys. After each key of a generated game, the pictures, the header and the status line are compared with a separate, plain model (src/model.tests), in five sizes of window, and with the keys sent in the ways that different terminals send them. Rolls, and par for short routes, are compared with that model too.
-- That the pictures fit in 80×14 and 54×22, that a window that's too small says so, and that a win never hides the pictures.
+- The keys. After each key of a generated game, the pictures, the header and the status line are compared with a separate, plain model (src/model.tests), in five sizes of window, and with the keys sent in the ways that different terminals send them. Those games include p, with the line kept separately. Rolls, and par for short routes, are compared with that model too.
+- That the pictures fit in 80×14 and 54×22, that a window that's too small says so, that a win never hides the pictures, and that p is named while there's a puzzle to bring back.
+- That paused keys aren't kept for later, that the others still work, and that keys which arrive together, or right after a resize, are each judged in their turn.
 - That each run deals fresh puzzles, the exit codes, and that the terminal is put back.
 
 ## What's checked as it runs
