@@ -117,6 +117,7 @@ fn random_pattern(level: Level, edit rng: Rng) -> Floor {
   paints = rng.sample(Paint.all, level.colors)
   var pattern = Floor.bare(level.columns, level.rows)
   for stroke in 0..level.strokes {
+    // A bare floor is symmetric, and each stroke keeps it so.
     invariant has_symmetry(pattern, symmetry)
 
     spot = pick(pattern.spots().filter(each => pattern.paint_at(each) is none), edit rng)
