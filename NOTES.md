@@ -9,11 +9,14 @@ None.
 3. Every puzzle that I'm dealt can be solved, and isn't solved already.
 4. Par is the true fewest moves: it can be reached, and it can't be beaten.
 5. I win as soon as the floor matches the pattern, by any route, wherever the cube is and whatever it carries.
-6. Undo takes back exactly my last move, and restart gives me the same puzzle as it was dealt.
-7. The screen shows the floor, the pattern and all six faces as they really are, and I can tell the paints apart without color.
-8. A puzzle that I bring back is exactly as I left it, and its par is still the true fewest moves.
+6. In my own game, undo takes back exactly my last move, and restart gives me the same puzzle as it was dealt.
+7. The screen shows the floor, the pattern and all six faces as they really are, in my own game or at the open route's move, and I can tell the paints apart without color.
+8. A puzzle that I bring back is exactly as I left it, with no hint showing and the route closed, and its par is still the true fewest moves.
 9. p never loses, repeats or changes a puzzle in the line, and a deal loses only the one at the back of a full line.
 10. No move is made or taken back while the window is too small to show the puzzle.
+11. Doing as each hint says, from any unfinished position, always wins in exactly par, and never takes back a move that I could have kept.
+12. Asking for a hint or watching the route never changes my floor, my cube or my moves.
+13. I'm told "Perfect!" exactly when I win in par with no help on that puzzle before the win.
 
 ## Other rules
 - A puzzle starts with a clean cube on a bare tile. Its floor has just the paints that the pattern needs, and the pattern is symmetric.
@@ -23,13 +26,20 @@ None.
 - Dealing never gives the very puzzle that it replaces. It may by chance give one that's like a puzzle in the line, and then both are kept.
 - A deal asks for no confirmation, and undo stays within one puzzle. Each deal puts the puzzle in hand, played or not, at the front of a line of up to nine. If that makes ten, the one at the back is dropped.
 - p brings back the puzzle at the front of the line, with its level and its moves, and puts the one in hand at the back. With an empty line it does nothing. n and Enter go by the level of the puzzle in hand.
-- While the line has a puzzle in it, the row under the header names p, so that it takes no room from the pictures or the help.
-- A finished floor says "Perfect!" only for a win in par, and otherwise how many moves over par it took.
+- A par route is any route that wins the dealt puzzle in par. If my moves begin one, h names the first of ← ↑ ↓ → that keeps to one, and the moves to go. Otherwise it gives the fewest undos that get back on one, even if the board looks as it did earlier. It takes no wait, however many moves I've made.
+- A hint stays until a move is made or taken back, the puzzle leaves my hand, or I open the route. So a bump leaves it, and so do undo and restart with no move to take back, and p with an empty line.
+- Each hint counts against its puzzle. h does nothing, and isn't counted, while a hint is showing or the floor is finished.
+- s opens the route that following the hints from the start would give, always at move 0, and on a finished floor too. The header keeps my own moves. Stepping stops at each end, and the last move isn't a win.
+- While the route is open, the arrows, h and Enter do nothing. n, a digit, or a p that has a puzzle to bring back closes it, and my own game goes into the line. Space does nothing at other times.
+- The route counts as shown only once I step forward.
+- Help stays with its puzzle through undo, restart and the line, and a newly dealt puzzle has none. Watching the route after a win doesn't change that win's message, but counts for any later win.
+- A win's message says whether it was par or how many moves over. After help it ends with the number of hints, or with "route shown" whatever the hints. "1 move" and "1 hint" are in the singular.
+- The row under the header names h during play, s during play and on a finished floor, and p while the line has a puzzle in it, so that they take no room from the pictures or the help. While the route is open, the help names Space, u, r and s.
 - After level 9, Enter deals another level 9.
 - Letter keys work in either case. Ctrl-H counts as Backspace, since some terminals send it for that key.
 - Nothing is saved: each run starts at level 1 with fresh puzzles and an empty line.
 - A window that's too small shows a message in place of the pictures, over the header and the help if it has to. The game is kept.
-- While that message shows, the arrows, undo and restart do nothing, and aren't kept for later. n, the digits, Enter, p, q and Ctrl-C work as usual.
+- While that message shows, the arrows, undo, restart, h, s and Space do nothing, and aren't kept for later. A hint stays, and an open route keeps its place. n, the digits, Enter, p, q and Ctrl-C work as usual.
 - Each key is judged by the puzzle in hand when its turn comes, even when several arrive together.
-- Winning never hides the pictures. In a narrow window, the help on a finished floor leaves out the keys 1 to 9, which still work.
+- Neither winning nor opening the route hides the pictures. In a narrow window, the help on a finished floor leaves out the keys 1 to 9, which still work.
 - The exit code is 0 after q, 130 after Ctrl-C, and 1 if there's no terminal.
