@@ -1,7 +1,7 @@
 // A slow, plain version of the game, written from the spec's words. It shares no logic with the
 // real one: its cube is a die with numbered faces, and its search is breadth first.
 import ./board { Board }
-import ./cube { Paint }
+import ./cube { Direction, Paint }
 import ./floor { Floor }
 
 // `die` has the numbers of the faces that point up, north and east. Opposite faces add up to 5.
@@ -64,4 +64,23 @@ pub fn fewest_moves(start: Board, pattern: Floor, max_moves: Int) -> Int? {
   }
 
   none
+}
+
+// Every route that makes the pattern in just this many moves, found by trying them all. They're in
+// dictionary order, where the alphabet is ← ↑ ↓ →.
+pub fn winning_routes(from: Model, goal: List<List<Paint?>>, moves: Int) -> List<List<Direction>> {
+  var routes = List<List<Direction>>()
+  if moves == 0 {
+    if from.tiles == goal { routes.push([]) }
+    return routes
+  }
+
+  arrows = [(Direction.west, -1, 0), (:north, 0, -1), (:south, 0, 1), (:east, 1, 0)]
+  for (direction, dx, dy) in arrows {
+    var next = copy from
+    if not next.roll(dx, dy) { continue }
+    for rest in winning_routes(next, goal, moves - 1) { routes.push([direction] + rest) }
+  }
+
+  routes
 }

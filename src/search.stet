@@ -6,6 +6,9 @@ import ./board { Board }
 import ./cube { Direction }
 import ./floor { Floor }
 
+// ← ↑ ↓ →. Where several arrows would do, a route takes the first of them.
+const arrow_order: [Direction; 4] = [:west, :north, :south, :east]
+
 // Returns a shortest route that makes the pattern, or none if that takes more than `max_moves`.
 pub fn shortest_route(start: Board, pattern: Floor, max_moves: Size) -> List<Direction>? {
   claim if result is some(route) {
@@ -55,8 +58,8 @@ fn route_within(start: Board, pattern: Floor, budget: Int) -> List<Direction>? {
   if start.floor == pattern { return [] }
   if budget == 0 { return none }
 
-  for at, direction in Direction.all {
-    invariant every tried in Direction.all[..at] {
+  for at, direction in arrow_order {
+    invariant every tried in arrow_order[..at] {
       if start.rolled(tried) is some(next) { needs_at_least(next, pattern, budget) }
     }
 

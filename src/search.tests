@@ -35,3 +35,13 @@ test "the search agrees with a breadth-first one" (faces: Cube, walk: Walk) {
   for direction in route { expect played.roll(direction.columns, direction.rows) }
   expect played.tiles == model.grid_of(end.floor)
 }
+
+test "of several shortest routes, it takes the first of ← ↑ ↓ → at each move" (walk: Walk) {
+  start = board_of(each("r.r/.../r.r", "rb./..y/r.."), 1, 1)
+  var end = start
+  for direction in walk { end = end.rolled(direction) else end }
+
+  route = shortest_route(start, end.floor, walk.size) else panic("the walk itself is a route")
+  all = model.winning_routes(model.model_of(start), model.grid_of(end.floor), route.size)
+  expect route == all[0]
+}
