@@ -3,6 +3,7 @@
 import ./board { Board }
 import ./cube { Direction, Paint }
 import ./floor { Floor }
+import ./hint { Hint }
 
 // `die` has the numbers of the faces that point up, north and east. Opposite faces add up to 5.
 pub data Model {
@@ -83,4 +84,15 @@ pub fn winning_routes(from: Model, goal: List<List<Paint?>>, moves: Int) -> List
   }
 
   routes
+}
+
+// The hint after these moves, given all the par routes in that order.
+pub fn hint_from(par_routes: [List<Direction>], moves: [Direction]) -> Hint {
+  for undos in 0..=moves.size {
+    kept = moves[..moves.size - undos]
+    route = par_routes.first_where(each => each.first_items(kept.size) == kept) else continue
+    return if undos > 0 { :undo(undos) } else { :roll(route[kept.size], route.size - kept.size) }
+  }
+
+  panic("there's no par route")
 }

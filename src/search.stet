@@ -38,7 +38,8 @@ pub spec fn needs_at_least(start: Board, pattern: Floor, moves: Int) -> Bool {
   }
 }
 
-fn route_within(start: Board, pattern: Floor, budget: Int) -> List<Direction>? {
+// Returns the first route in the arrows' order that makes the pattern in `budget` moves or fewer.
+pub fn route_within(start: Board, pattern: Floor, budget: Int) -> List<Direction>? {
   require budget >= 0
 
   claim if result is some(route) { start.is_won_by(route, pattern) and route.size <= budget }
