@@ -80,5 +80,6 @@ pub fn App.bring_back(edit self) {
 
 // Takes this puzzle in hand, and returns the one that was there.
 fn App.exchange(edit self, take next: Game, level: Level) -> SetAside {
+  @game.close_aid()
   SetAside { game: replace(edit @game, next), level: replace(edit @level, level) }
 }

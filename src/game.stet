@@ -1,12 +1,17 @@
 // One puzzle being played.
 import ./board { Board }
 import ./cube { Direction }
+import ./hint { Hint }
 import ./puzzle { Puzzle }
+
+// What the player has asked to see.
+pub type Aid = nothing | hint(Hint)
 
 pub type Game {
   pub readonly puzzle: Puzzle,
   pub readonly moves: List<Direction>,
   pub readonly board: Board,
+  pub readonly aid: Aid = :nothing,
 }
   // The board is always just what the counted moves make of the puzzle.
   claim @puzzle.start.after(@moves) == @board
@@ -40,6 +45,7 @@ pub fn Game.roll(edit self, direction: Direction) {
   proof board.one_more_roll(@puzzle.start, @moves, direction)
   @board = next
   @moves.push(direction)
+  @aid = :nothing
 }
 
 // Takes back the last move, if there is one. Rolling back wouldn't do, as that swaps paint too.
@@ -51,14 +57,25 @@ pub fn Game.undo(edit self) {
   last = @moves.pop() else return
   proof board.one_more_roll(@puzzle.start, @moves, last)
   @board = replay(@puzzle.start, @moves) else panic("these moves have been played before")
+  @aid = :nothing
 }
 
 pub fn Game.restart(edit self) {
   claim never panics
   claim @puzzle == old @puzzle and @moves.is_empty() and @board == @puzzle.start
 
+  // With no move to take back, a hint stays.
+  if @moves.is_empty() { return }
   self = Game.new(@puzzle)
 }
+
+// Does nothing while a hint is showing, or once the puzzle is won.
+pub fn Game.ask_for_hint(edit self) {
+  if @aid is not :nothing or @is_won() { return }
+  @aid = :hint(hint.after(@puzzle, @moves))
+}
+
+pub fn Game.close_aid(edit self) { @aid = :nothing }
 
 fn replay(start: Board, moves: [Direction]) -> Board? {
   claim result == start.after(moves)

@@ -12,7 +12,7 @@ pub fn after(dealt: Puzzle, moves: [Direction]) -> Hint {
   for kept, direction in moves {
     current = current.rolled(direction) else panic("these moves have been played before")
     rest = if direction == rest[0] {
-      rest[1..]
+      copy rest[1..]
     } else {
       search.route_within(current, dealt.pattern, rest.size - 1)
         else return :undo(moves.size - kept)

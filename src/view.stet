@@ -6,6 +6,7 @@ import ./cube { Direction, Paint }
 import ./deal { Level }
 import ./drawing { Grid, muted, strong }
 import ./game { Game }
+import ./hint { Hint }
 import ./layout { Layout }
 import ./search
 
@@ -16,6 +17,13 @@ table arrow_key(direction: Direction) -> Key {
   :east  => :right
   :south => :down
   :west  => :left
+}
+
+table arrow_mark(direction: Direction) -> Str {
+  :north => "↑"
+  :east  => "→"
+  :south => "↓"
+  :west  => "←"
 }
 
 // `window` is the terminal's columns and rows right now. `ui.with_size` wouldn't do, as it gives
@@ -31,13 +39,13 @@ pub fn show(edit state: App, window: (Size, Size)) {
   handle_keys(edit state)
 
   header(state)
-  previous_help(state)
+  top_help(state)
   pictures(state.game, picture_places(state, window))
   ui.styled_text(status(state.game), wraps: false, align: :center)
   ui.styled_text(key_help(state, window.0), align: :center)
 }
 
-// The header, the row that names p, and the status line.
+// The header, the row of help under it, and the status line.
 const fixed_rows = 3
 
 // Returns none if the window is too small to show the puzzle in hand.
@@ -70,6 +78,7 @@ fn handle_play_keys(edit current: Game) {
 
   if is_letter_pressed('u') or is_backspace_pressed() { current.undo() }
   if is_letter_pressed('r') { current.restart() }
+  if is_letter_pressed('h') { current.ask_for_hint() }
 }
 
 // Caps Lock makes no difference.
@@ -118,6 +127,25 @@ fn draw_title(edit frame: Frame, grid: Grid, title: Str) {
 }
 
 fn status(current: Game) -> List<Run> {
+  match current.aid {
+    :nothing => play_status(current)
+    :hint(advice) => [Run { text: hint_text(advice), style: strong }]
+  }
+}
+
+fn hint_text(advice: Hint) -> Text {
+  match advice {
+    :roll(direction, left) => "Hint: roll {arrow_mark(direction)}. {counted(left, "move")} to go."
+    :undo(moves) => "Hint: undo {counted(moves, "move")} to get back on a par route."
+  }
+}
+
+// `with_noun` would write 1,000 where the header has 1000.
+fn counted(number: Int, noun: Str) -> Text {
+  if number == 1 { "1 {noun}" } else { "{number} {noun}s" }
+}
+
+fn play_status(current: Game) -> List<Run> {
   if current.is_won() { return [Run { text: verdict(current), style: success }] }
 
   if current.moves.is_empty() {
@@ -162,12 +190,14 @@ fn swatch(paint: Paint) -> Run {
   Run { text: " {drawing.mark(paint)} ", style: drawing.paint_style(paint) }
 }
 
-// This row is there even while it's blank, so naming p never takes a row from the pictures. In the
-// help at the bottom it would, by making that wrap in a narrow window.
-fn previous_help(state: App) {
-  runs = if state.line.is_empty() { List<Run>() } else { key_runs("p", "previous puzzle") }
+// This row is there even while it's blank, so naming these keys never takes a row from the
+// pictures. In the help at the bottom it would, by making that wrap in a narrow window.
+fn top_help(state: App) {
+  aids = if state.game.is_won() { List<Run>() } else { key_runs("h", "hint") }
+  previous = if state.line.is_empty() { List<Run>() } else { key_runs("p", "previous puzzle") }
   ui.row(height: :fixed(1), padding: (1, 0), () => {
-    ui.styled_text(runs, wraps: false, align: :right, width: :fill)
+    ui.styled_text(aids, wraps: false)
+    ui.styled_text(previous, wraps: false, align: :right, width: :fill)
   })
 }
 

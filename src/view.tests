@@ -39,7 +39,7 @@ fn screen_after(keys: Str, size: (Int, Int) = (80, 24)) -> Text {
 test "the screen has the floor, the pattern and the unfolded cube" {
   expect screen_after(right + down, (72, 22)) == """
      Rolling Paint Cube                           Level 1   Moves 2   Par 4
-
+     h hint
      Floor                                  Pattern
     ┌───────────┬───────────┬───────────┐  ┌───┬───┬───┐
     │           │           │           │  │   │   │ ▲ │
@@ -121,7 +121,7 @@ test "no other key changes the game or ends it" {
   (before, line) = (state.game, state.line)
 
   var session = ui.Session.new((80, 24))
-  session.send_keys("abcdefghijklmostvwxyzABCDEFGHIJKLMOSTVWXYZ0 :/?é\t\x1b[H\x1b[3~\x1b")
+  session.send_keys("abcdefgijklmostvwxyzABCDEFGIJKLMOSTVWXYZ0 :/?é\t\x1b[H\x1b[3~\x1b")
   _ = session.render((edit provider) => with ui.View = edit provider { show(edit state, (80, 24)) })
   expect state.game == before and state.level == :one and not session.has_quit()
   expect state.line == line
@@ -405,6 +405,57 @@ test "keys do the same together as one by one, and never play a hidden puzzle" (
   }
 }
 
+// Par is 5, by ←↑↑→↓, ←↑↓→↑, ↑←↑→↓ or ↑←↓→↑.
+fn four_ways() -> Window {
+  var window = Window()
+  window.state.game = Game(
+    Puzzle.solved_within(board_of("..r/r../..r", 1, 2), floor_of("..r/.r./..r"), 9)
+      else panic("no solution")
+  )
+  window
+}
+
+// Presses these keys, with each arrow written as it's drawn.
+fn Window.play(edit self, keys: Str) -> Text {
+  @press(keys.replace("←", left).replace("↑", up).replace("↓", down).replace("→", right))
+}
+
+fn Window.status_after(edit self, keys: Str) -> Text { status_line(@play(keys)) }
+
+test "h names the next roll, and stays through a bump but not a move" {
+  var window = four_ways()
+  hinted = window.play("h")
+  expect status_line(hinted) == "Hint: roll ←. 5 moves to go." and hinted.contains("Moves 0")
+  expect window.play("H↓") == hinted
+  expect not window.play("←").contains("Hint")
+  expect window.status_after("↑↑→h") == "Hint: roll ↓. 1 move to go."
+
+  won = window.play("↓")
+  expect window.play("h") == won
+}
+
+test "h follows whichever par route I'm on, or says how far back one is" {
+  var window = four_ways()
+  expect window.status_after("↑←↓" + each("h", "H")) == "Hint: roll →. 2 moves to go."
+
+  lost = window.play("r↑→↓←h")
+  expect status_line(lost) == "Hint: undo 3 moves to get back on a par route."
+  expect lost.contains("Moves 4")
+  expect window.status_after("uuuh") == "Hint: roll ←. 4 moves to go."
+}
+
+test "a hint stays through each key that takes no move back and keeps the puzzle in hand" {
+  var window = four_ways()
+  hinted = window.play("h")
+  expect window.play(each("u", "\x08", "r", "p", "\r", " ")) == hinted
+}
+
+test "a hint goes when a move is taken back or the puzzle leaves my hand" {
+  var window = four_ways()
+  expect window.play("np←h").contains("Hint")
+  expect not window.play(each("u", "\x08", "r", "n", "np", "3p", "p", "pp")).contains("Hint")
+}
+
 // What a player who followed the rules on paper would have: the plain model of the puzzle as it was
 // dealt, and after each move since.
 type Notebook { level: Int, dealt: Puzzle, boards: List<Model> }
@@ -445,6 +496,13 @@ fn expect_screen_to_show(screen: Screen, notes: Notebook) {
   expect screen.marks_match_colors()
 }
 
+fn expected_top_help(notes: Notebook, has_line: Bool) -> Text {
+  var names = List<Text>()
+  if notes.tiles_to_go() > 0 { names.push("h hint") }
+  if has_line { names.push("p previous puzzle") }
+  names.join(" ")
+}
+
 fn expected_first_help(notes: Notebook) -> Text {
   if notes.tiles_to_go() > 0 { return "←↑↓→ roll" }
   if notes.level < 9 { "Enter next level" } else { "Enter next puzzle" }
@@ -480,7 +538,7 @@ test "the smallest windows have whole pictures and name every key, before a win 
   dealt = Screen(render_after(edit state, "9", size))
   var notes = Notebook(9, state.game.puzzle)
   expect_screen_to_show(dealt, notes)
-  expect dealt.words(1) == "p previous puzzle"
+  expect dealt.words(1) == "h hint p previous puzzle"
   expect dealt.words(-1) == "←↑↓→ roll u undo r restart n new 1-9 level q quit"
 
   won = Screen(render_after(edit state, keys_for(notes.dealt.solution), size))
@@ -567,7 +625,7 @@ fn play_along(seed: Int, keystrokes: [Keystroke], size: (Int, Int), keyboard: Ke
 
     screen = Screen(frame)
     expect_screen_to_show(screen, notes)
-    expect screen.words(1) == if line.is_empty() { "" } else { "p previous puzzle" }
+    expect screen.words(1) == expected_top_help(notes, has_line: not line.is_empty())
   }
 }
 
