@@ -7,11 +7,15 @@ import ./puzzle { Puzzle }
 // What the player has asked to see.
 pub type Aid = nothing | hint(Hint)
 
+// The help that the player has had with a puzzle.
+pub data Help { hints: Int = 0 }
+
 pub type Game {
   pub readonly puzzle: Puzzle,
   pub readonly moves: List<Direction>,
   pub readonly board: Board,
   pub readonly aid: Aid = :nothing,
+  pub readonly help: Help = Help {},
 }
   // The board is always just what the counted moves make of the puzzle.
   claim @puzzle.start.after(@moves) == @board
@@ -66,13 +70,14 @@ pub fn Game.restart(edit self) {
 
   // With no move to take back, a hint stays.
   if @moves.is_empty() { return }
-  self = Game.new(@puzzle)
+  self = Game { ..Game.new(@puzzle), help: @help }
 }
 
 // Does nothing while a hint is showing, or once the puzzle is won.
 pub fn Game.ask_for_hint(edit self) {
   if @aid is not :nothing or @is_won() { return }
   @aid = :hint(hint.after(@puzzle, @moves))
+  @help.hints += 1
 }
 
 pub fn Game.close_aid(edit self) { @aid = :nothing }

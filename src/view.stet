@@ -5,7 +5,7 @@ import ./app { App }
 import ./cube { Direction, Paint }
 import ./deal { Level }
 import ./drawing { Grid, muted, strong }
-import ./game { Game }
+import ./game { Game, Help }
 import ./hint { Hint }
 import ./layout { Layout }
 import ./search
@@ -162,13 +162,22 @@ fn play_status(current: Game) -> List<Run> {
 fn verdict(finished: Game) -> Text {
   proved require finished.is_won()
 
-  // A win is called perfect exactly when no route at all is shorter.
+  // A win is called perfect exactly when it had no help, and no route at all is shorter.
   claim result.starts_with("Perfect!")
-    == search.needs_at_least(finished.puzzle.start, finished.puzzle.pattern, finished.moves.size)
+    == (finished.help == Help {}
+      and search.needs_at_least(
+        finished.puzzle.start, finished.puzzle.pattern, finished.moves.size,
+      ))
 
-  (moves, par) = (finished.moves.size, finished.puzzle.par())
-  if moves == par { return "Perfect! Solved in {moves} moves, which is par." }
-  "Solved in {moves} moves, {moves - par} over the par of {par}."
+  (moves, par, help) = (finished.moves.size, finished.puzzle.par(), finished.help)
+  solved = "Solved in {counted(moves, "move")}"
+  if help == Help {} {
+    if moves == par { return "Perfect! {solved}, which is par." }
+    return "{solved}, {moves - par} over the par of {par}."
+  }
+
+  score = if moves == par { "which is par" } else { "{moves - par} over par" }
+  "{solved}, {score}, with {counted(help.hints, "hint")}."
 }
 
 fn swap_report(lifted: Paint?, laid: Paint?) -> List<Run> {

@@ -431,7 +431,9 @@ test "h names the next roll, and stays through a bump but not a move" {
   expect window.status_after("↑↑→h") == "Hint: roll ↓. 1 move to go."
 
   won = window.play("↓")
+  expect status_line(won) == "Solved in 5 moves, which is par, with 2 hints."
   expect window.play("h") == won
+  expect window.status_after("u↓") == "Solved in 5 moves, which is par, with 2 hints."
 }
 
 test "h follows whichever par route I'm on, or says how far back one is" {
@@ -454,6 +456,26 @@ test "a hint goes when a move is taken back or the puzzle leaves my hand" {
   var window = four_ways()
   expect window.play("np←h").contains("Hint")
   expect not window.play(each("u", "\x08", "r", "n", "np", "3p", "p", "pp")).contains("Hint")
+}
+
+test "a hint counts against its puzzle through restart and the line, and against no other" {
+  var window = four_ways()
+  expect window.status_after("←→h") == "Hint: undo 1 move to get back on a par route."
+  expect window.status_after("←↑↑→↓") == "Solved in 7 moves, 2 over par, with 1 hint."
+  expect window.status_after("rnp↑←↓→↑") == "Solved in 5 moves, which is par, with 1 hint."
+
+  _ = window.press(each("n", "\r", "p"))
+  expect window.status_after(keys_for(window.state.game.puzzle.solution)).starts_with("Perfect!")
+}
+
+test "a win has one move in the singular, and a thousand as the header does" {
+  var state = app_with(".r./.../...", ".../.../...")
+  (keys, expected) = each(
+    (right, "Perfect! Solved in 1 move, which is par."),
+    ("h" + right, "Solved in 1 move, which is par, with 1 hint."),
+    ((down + up).repeat(500) + right, "Solved in 1001 moves, 1000 over the par of 1."),
+  )
+  expect status_line(type_keys(edit state, keys)) == expected
 }
 
 // What a player who followed the rules on paper would have: the plain model of the puzzle as it was
