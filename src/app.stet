@@ -48,9 +48,9 @@ pub fn App.deal_at(edit self, level: Level) {
   @line.truncate(max_line_size)
 }
 
-// Goes on to the next level, but only from a finished floor.
+// Goes on to the next level, but only from a finished floor that the route isn't covering.
 pub fn App.advance(edit self) {
-  claim if (old @game).is_won() {
+  claim if (old @game).is_won() and (old @game).aid is not :route(_) {
     @level.number() == min((old @level).number() + 1, Level.all.size)
       and @level.is_met_by(@game.puzzle)
       and @game.puzzle != old @game.puzzle
@@ -60,7 +60,7 @@ pub fn App.advance(edit self) {
     @level == old @level and @game == old @game and @line == old @line
   }
 
-  if @game.is_won() { @deal_at(@level.next()) }
+  if @game.is_won() and not @game.is_route_open() { @deal_at(@level.next()) }
 }
 
 // Takes up the puzzle at the front of the line, if there is one, and puts the one in hand at the

@@ -4,11 +4,11 @@ import ./cube { Direction }
 import ./hint { Hint }
 import ./puzzle { Puzzle }
 
-// What the player has asked to see.
-pub type Aid = nothing | hint(Hint)
+// What the player has asked to see. The route is the puzzle's solution, after `step` of its moves.
+pub type Aid = nothing | hint(Hint) | route(step: Size)
 
 // The help that the player has had with a puzzle.
-pub data Help { hints: Int = 0 }
+pub data Help { hints: Int = 0, was_route_shown: Bool = false }
 
 pub type Game {
   pub readonly puzzle: Puzzle,
@@ -16,6 +16,9 @@ pub type Game {
   pub readonly board: Board,
   pub readonly aid: Aid = :nothing,
   pub readonly help: Help = Help {},
+
+  // A win is judged by this, so watching the route afterward doesn't change it.
+  pub readonly help_at_last_roll: Help = Help {},
 }
   // The board is always just what the counted moves make of the puzzle.
   claim @puzzle.start.after(@moves) == @board
@@ -50,6 +53,7 @@ pub fn Game.roll(edit self, direction: Direction) {
   @board = next
   @moves.push(direction)
   @aid = :nothing
+  @help_at_last_roll = @help
 }
 
 // Takes back the last move, if there is one. Rolling back wouldn't do, as that swaps paint too.
@@ -73,14 +77,36 @@ pub fn Game.restart(edit self) {
   self = Game { ..Game.new(@puzzle), help: @help }
 }
 
-// Does nothing while a hint is showing, or once the puzzle is won.
+// Does nothing while a hint or the route is showing, or once the puzzle is won.
 pub fn Game.ask_for_hint(edit self) {
   if @aid is not :nothing or @is_won() { return }
   @aid = :hint(hint.after(@puzzle, @moves))
   @help.hints += 1
 }
 
+pub fn Game.is_route_open(self) -> Bool { @aid is :route(_) }
+
+// Shows the route at move 0, which gives nothing away.
+pub fn Game.open_route(edit self) { @aid = :route(0) }
+
+pub fn Game.step_forward(edit self) {
+  if @aid is :route(step) and step < @puzzle.par() {
+    @aid = :route(step + 1)
+    @help.was_route_shown = true
+  }
+}
+
+pub fn Game.step_back(edit self) {
+  if @aid is :route(step) and step > 0 { @aid = :route(step - 1) }
+}
+
 pub fn Game.close_aid(edit self) { @aid = :nothing }
+
+// The board for the pictures, which is the player's own unless the route is open.
+pub fn Game.shown_board(self) -> Board {
+  :route(step) = @aid else return @board
+  replay(@puzzle.start, @puzzle.solution[..step]) else panic("a solution stays on the floor")
+}
 
 fn replay(start: Board, moves: [Direction]) -> Board? {
   claim result == start.after(moves)

@@ -35,7 +35,14 @@ pub fn show(edit state: App, window: (Size, Size)) {
   claim before Game.restart(_) { last picture_places(_, window) returned some(_) }
 
   // The view runs again for each key, so one right behind a deal is judged by the new puzzle.
-  if picture_places(state, window) is not none { handle_play_keys(edit state.game) }
+  if picture_places(state, window) is not none {
+    if state.game.is_route_open() {
+      handle_route_keys(edit state.game)
+    } else {
+      handle_play_keys(edit state.game)
+    }
+  }
+
   handle_keys(edit state)
 
   header(state)
@@ -76,9 +83,17 @@ fn handle_play_keys(edit current: Game) {
     if ui.is_pressed(arrow_key(direction)) { current.roll(direction) }
   }
 
-  if is_letter_pressed('u') or is_backspace_pressed() { current.undo() }
+  if is_undo_pressed() { current.undo() }
   if is_letter_pressed('r') { current.restart() }
   if is_letter_pressed('h') { current.ask_for_hint() }
+  if is_letter_pressed('s') { current.open_route() }
+}
+
+fn handle_route_keys(edit current: Game) {
+  if ui.is_pressed(:char(' ')) { current.step_forward() }
+  if is_undo_pressed() { current.step_back() }
+  if is_letter_pressed('r') { current.open_route() }
+  if is_letter_pressed('s') { current.close_aid() }
 }
 
 // Caps Lock makes no difference.
@@ -87,8 +102,8 @@ fn is_letter_pressed(letter: Char) -> Bool {
 }
 
 // Some terminals send Backspace as Ctrl-H.
-fn is_backspace_pressed() -> Bool {
-  ui.is_pressed(:backspace) or ui.is_pressed(:char('h'), mods: :ctrl)
+fn is_undo_pressed() -> Bool {
+  is_letter_pressed('u') or ui.is_pressed(:backspace) or ui.is_pressed(:char('h'), mods: :ctrl)
 }
 
 fn header(state: App) {
@@ -114,12 +129,13 @@ fn pictures(current: Game, places: Layout?) {
 }
 
 fn draw_pictures(edit frame: Frame, places: Layout, current: Game) {
+  shown = current.shown_board()
   draw_title(edit frame, places.floor, "Floor")
-  drawing.draw_board(edit frame, places.floor, current.board)
+  drawing.draw_board(edit frame, places.floor, shown)
   draw_title(edit frame, places.pattern, "Pattern")
   drawing.draw_floor(edit frame, places.pattern, current.puzzle.pattern)
   draw_title(edit frame, places.net, "Cube, unfolded")
-  drawing.draw_net(edit frame, places.net, current.board.cube)
+  drawing.draw_net(edit frame, places.net, shown.cube)
 }
 
 fn draw_title(edit frame: Frame, grid: Grid, title: Str) {
@@ -130,6 +146,9 @@ fn status(current: Game) -> List<Run> {
   match current.aid {
     :nothing => play_status(current)
     :hint(advice) => [Run { text: hint_text(advice), style: strong }]
+    :route(step) => [
+      Run { text: "Par route: move {step} of {current.puzzle.par()}", style: strong },
+    ]
   }
 }
 
@@ -164,12 +183,12 @@ fn verdict(finished: Game) -> Text {
 
   // A win is called perfect exactly when it had no help, and no route at all is shorter.
   claim result.starts_with("Perfect!")
-    == (finished.help == Help {}
+    == (finished.help_at_last_roll == Help {}
       and search.needs_at_least(
         finished.puzzle.start, finished.puzzle.pattern, finished.moves.size,
       ))
 
-  (moves, par, help) = (finished.moves.size, finished.puzzle.par(), finished.help)
+  (moves, par, help) = (finished.moves.size, finished.puzzle.par(), finished.help_at_last_roll)
   solved = "Solved in {counted(moves, "move")}"
   if help == Help {} {
     if moves == par { return "Perfect! {solved}, which is par." }
@@ -177,6 +196,7 @@ fn verdict(finished: Game) -> Text {
   }
 
   score = if moves == par { "which is par" } else { "{moves - par} over par" }
+  if help.was_route_shown { return "{solved}, {score}, route shown." }
   "{solved}, {score}, with {counted(help.hints, "hint")}."
 }
 

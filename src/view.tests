@@ -121,7 +121,7 @@ test "no other key changes the game or ends it" {
   (before, line) = (state.game, state.line)
 
   var session = ui.Session.new((80, 24))
-  session.send_keys("abcdefgijklmostvwxyzABCDEFGIJKLMOSTVWXYZ0 :/?é\t\x1b[H\x1b[3~\x1b")
+  session.send_keys("abcdefgijklmotvwxyzABCDEFGIJKLMOTVWXYZ0 :/?é\t\x1b[H\x1b[3~\x1b")
   _ = session.render((edit provider) => with ui.View = edit provider { show(edit state, (80, 24)) })
   expect state.game == before and state.level == :one and not session.has_quit()
   expect state.line == line
@@ -452,10 +452,10 @@ test "a hint stays through each key that takes no move back and keeps the puzzle
   expect window.play(each("u", "\x08", "r", "p", "\r", " ")) == hinted
 }
 
-test "a hint goes when a move is taken back or the puzzle leaves my hand" {
+test "a hint goes when a move is taken back, the puzzle leaves my hand or the route opens" {
   var window = four_ways()
   expect window.play("np←h").contains("Hint")
-  expect not window.play(each("u", "\x08", "r", "n", "np", "3p", "p", "pp")).contains("Hint")
+  expect not window.play(each("u", "\x08", "r", "n", "np", "3p", "p", "pp", "ss")).contains("Hint")
 }
 
 test "a hint counts against its puzzle through restart and the line, and against no other" {
@@ -476,6 +476,83 @@ test "a win has one move in the singular, and a thousand as the header does" {
     ((down + up).repeat(500) + right, "Solved in 1001 moves, 1000 over the par of 1."),
   )
   expect status_line(type_keys(edit state, keys)) == expected
+}
+
+fn Window.screen(edit self) -> Screen { Screen(render_after(edit @state, "", @size)) }
+
+// Whether the screen has this floor, with the cube on this tile and this paint on its base.
+fn has_board(screen: Screen, picture: Str, tile: (Int, Int), base: Paint?) -> Bool {
+  corner = screen.corner_under("Floor")
+  screen.tiles(corner) == model.grid_of(floor_of(picture))
+    and screen.cube_tile(corner) == tile
+    and screen.cube_unfolded().bottom == base
+}
+
+test "s opens the route to step through, and then returns me to my own game" {
+  var window = four_ways()
+  own = window.play("→")
+  opened = window.play(each("s", "S"))
+  expect status_line(opened) == "Par route: move 0 of 5" and opened.contains("Moves 1")
+  expect has_board(window.screen(), "..r/r../..r", (1, 2), none)
+  for key in "u←↑↓→h".chars { expect window.play("{key}") == opened }
+
+  expect window.status_after("  ") == "Par route: move 2 of 5"
+  expect has_board(window.screen(), "..r/.../..r", (0, 1), :red)
+
+  last = window.play("    ")
+  expect status_line(last) == "Par route: move 5 of 5" and not last.contains("Solved")
+  expect has_board(window.screen(), "..r/.r./..r", (1, 1), none)
+  expect window.play("\r") == last
+  expect window.status_after(each("\x7f", "\x08", "u")) == "Par route: move 4 of 5"
+  expect window.play("r") == opened
+
+  expect window.play("s") == own
+  expect has_board(window.screen(), "..r/r../...", (2, 2), :red)
+  expect window.status_after("u←↑↑→↓") == "Solved in 5 moves, which is par, route shown."
+}
+
+test "a stray s costs nothing, and watching after a win counts only for a later one" {
+  var window = four_ways()
+  perfect = "Perfect! Solved in 5 moves, which is par."
+  expect window.status_after("ss ↑←↑→↓") == perfect
+  expect window.status_after("s s") == perfect
+  expect window.status_after("np") == perfect
+  expect window.status_after(each("u↓", "r↑←↑→↓"))
+    == "Solved in 5 moves, which is par, route shown."
+}
+
+test "a deal closes the route, and my own game goes into the line" {
+  var window = four_ways()
+  dealt = window.play("←→hs 3")
+  expect dealt.contains("Level 3   Moves 0") and not dealt.contains("Par route:")
+  expect window.status_after(keys_for(window.state.game.puzzle.solution)).starts_with("Perfect!")
+
+  back = window.play("p")
+  expect back.contains("Moves 2") and status_line(back) == "2 tiles to go"
+  expect window.status_after("←↑↑→↓") == "Solved in 7 moves, 2 over par, route shown."
+}
+
+test "Enter, and p with an empty line, leave the route open, and it always opens at move 0" {
+  var window = four_ways()
+  stepped = window.play("←↑↑→↓s  ")
+  expect window.play(each("\r", "p")) == stepped
+  expect window.status_after(each("ss", "nps", "npsp ps")) == "Par route: move 0 of 5"
+}
+
+test "h, s and Space are paused behind the message, and an open route keeps its place" {
+  var window = four_ways()
+  before = window.play("")
+  window.resize((30, 8))
+  _ = window.play("hs ")
+  window.resize((80, 24))
+  expect window.play("") == before
+  expect window.status_after("←↑↑→↓") == "Perfect! Solved in 5 moves, which is par."
+
+  _ = window.play("s ")
+  window.resize((30, 8))
+  _ = window.play(each(" urs", " ", "u", "r", "s", "\r"))
+  window.resize((80, 24))
+  expect window.status_after("") == "Par route: move 1 of 5"
 }
 
 // What a player who followed the rules on paper would have: the plain model of the puzzle as it was
