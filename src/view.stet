@@ -222,15 +222,27 @@ fn swatch(paint: Paint) -> Run {
 // This row is there even while it's blank, so naming these keys never takes a row from the
 // pictures. In the help at the bottom it would, by making that wrap in a narrow window.
 fn top_help(state: App) {
-  aids = if state.game.is_won() { List<Run>() } else { key_runs("h", "hint") }
-  previous = if state.line.is_empty() { List<Run>() } else { key_runs("p", "previous puzzle") }
+  var aids = List<(Str, Str)>()
+  if not state.game.is_route_open() {
+    if not state.game.is_won() { aids.push(("h", "hint")) }
+    aids.push(("s", "par route"))
+  }
+
+  previous = if state.line.is_empty() { List<Run>() } else { key_runs([("p", "previous puzzle")]) }
   ui.row(height: :fixed(1), padding: (1, 0), () => {
-    ui.styled_text(aids, wraps: false)
+    ui.styled_text(key_runs(aids), wraps: false)
     ui.styled_text(previous, wraps: false, align: :right, width: :fill)
   })
 }
 
+// This is no wider than any other help, so opening the route never takes a row from the pictures.
+fn route_help() -> List<Run> {
+  key_runs([("Space", "forward"), ("u", "back"), ("r", "rewind"), ("s", "my game"), ("q", "quit")])
+}
+
 fn key_help(state: App, columns: Size) -> List<Run> {
+  if state.game.is_route_open() { return route_help() }
+
   // The help is longer on a finished floor. If that made it wrap, it would take a row from the
   // pictures, which may have none to spare.
   runs = help_runs(state, has_levels: true)
@@ -251,16 +263,15 @@ fn help_runs(state: App, has_levels: Bool) -> List<Run> {
     ("q", "quit"),
   ]
 
+  key_runs(keys.filter(((key, _)) => has_levels or key != "1-9"))
+}
+
+fn key_runs(keys: [(Str, Str)]) -> List<Run> {
   var runs = List<Run>()
   for (key, action) in keys {
-    if key == "1-9" and not has_levels { continue }
     if not runs.is_empty() { runs.push(Run { text: "  " }) }
-    runs.append(key_runs(key, action))
+    runs.append([Run { text: key, style: strong }, Run { text: " {action}", style: muted }])
   }
 
   runs
-}
-
-fn key_runs(key: Str, action: Str) -> List<Run> {
-  [Run { text: key, style: strong }, Run { text: " {action}", style: muted }]
 }

@@ -39,7 +39,7 @@ fn screen_after(keys: Str, size: (Int, Int) = (80, 24)) -> Text {
 test "the screen has the floor, the pattern and the unfolded cube" {
   expect screen_after(right + down, (72, 22)) == """
      Rolling Paint Cube                           Level 1   Moves 2   Par 4
-     h hint
+     h hint  s par route
      Floor                                  Pattern
     ┌───────────┬───────────┬───────────┐  ┌───┬───┬───┐
     │           │           │           │  │   │   │ ▲ │
@@ -183,10 +183,31 @@ test "a window has either the pictures or the whole message, and a win never hid
       expect has_pictures(after) or not has_pictures(before)
       for screen in [before, after] {
         expect screen.contains("p previous puzzle") or not has_pictures(screen)
+        expect screen.contains("s par route") or not has_pictures(screen)
       }
     }
   }
 }
+
+test "opening the route never hides the pictures, and its keys are named wherever they show" {
+  var own = App(0)
+  own.deal_at(each(Level.one, :four, :nine))
+  _ = roll(edit own, each(0, own.game.puzzle.par()))
+  var watching = copy own
+  _ = type_keys(edit watching, "s ")
+
+  // Pictures first fit somewhere in these ranges, at every level.
+  for columns in 36..=80 {
+    for rows in 10..=24 {
+      if not has_pictures(type_keys(edit own, "", (columns, rows))) { continue }
+      screen = type_keys(edit watching, "", (columns, rows))
+      expect has_pictures(screen) and screen.contains("p previous puzzle")
+      expect screen.words().list().join(" ").ends_with(route_keys)
+    }
+  }
+}
+
+const route_keys = "Space forward u back r rewind s my game q quit"
 
 test "a window that's resized looks like one that always had that size" (sizes: List<(u8, u8)>) {
   var state = App(0), session = ui.Session.new((80, 24))
@@ -598,6 +619,7 @@ fn expect_screen_to_show(screen: Screen, notes: Notebook) {
 fn expected_top_help(notes: Notebook, has_line: Bool) -> Text {
   var names = List<Text>()
   if notes.tiles_to_go() > 0 { names.push("h hint") }
+  names.push("s par route")
   if has_line { names.push("p previous puzzle") }
   names.join(" ")
 }
@@ -637,13 +659,13 @@ test "the smallest windows have whole pictures and name every key, before a win 
   dealt = Screen(render_after(edit state, "9", size))
   var notes = Notebook(9, state.game.puzzle)
   expect_screen_to_show(dealt, notes)
-  expect dealt.words(1) == "h hint p previous puzzle"
+  expect dealt.words(1) == "h hint s par route p previous puzzle"
   expect dealt.words(-1) == "←↑↓→ roll u undo r restart n new 1-9 level q quit"
 
   won = Screen(render_after(edit state, keys_for(notes.dealt.solution), size))
   for direction in state.game.puzzle.solution { notes.roll(direction) }
   expect_screen_to_show(won, notes)
-  expect won.words(1) == "p previous puzzle" and won.words(-2).starts_with("Perfect!")
+  expect won.words(1) == "s par route p previous puzzle" and won.words(-2).starts_with("Perfect!")
   expect won.words(-1) == help_after_win
 }
 
