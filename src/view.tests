@@ -335,9 +335,25 @@ fn Window.press(edit self, keys: Str) -> Text {
     .text()
 }
 
-const play_keys = [up, right, down, left, "u", "U", "\x7f", "\x08", "r", "R"]
+const play_keys = [
+  up,
+  right,
+  down,
+  left,
+  "u",
+  "U",
+  "\x7f",
+  "\x08",
+  "r",
+  "R",
+  "h",
+  "H",
+  "s",
+  "S",
+  " ",
+]
 
-test "the arrows, undo and restart do nothing behind the message, then or later" {
+test "the arrows, undo, restart, h and s do nothing behind the message, then or later" {
   var window = Window()
   _ = window.press("5")
   before = window.press(keys_for(window.state.game.puzzle.solution[..2]))
@@ -384,7 +400,7 @@ test "in each size of window, play goes on exactly when the pictures show" {
   var played = App(0)
   played.deal_at(each(Level.one, :four, :nine))
   route = played.game.puzzle.solution
-  (rolls, key) = each((1, keys_for(route[1..2])), (1, "r"), (route.size, "u"))
+  (rolls, key) = each((1, keys_for(route[1..2])), (1, "r"), (route.size, "u"), (1, "h"), (1, "s"))
   _ = roll(edit played, rolls)
 
   // Pictures first fit somewhere in these ranges, at every level.
@@ -407,7 +423,7 @@ test "keys do the same together as one by one, and never play a hidden puzzle" (
   bursts: Bursts,
 ) {
   sizes = [(80, 12), (80, 24), (30, 8), (52, 20)]  // The first and last fit only some puzzles.
-  all_keys = [up, right, down, left, "u", "r", "1", "6", "n", "p", "p"]
+  all_keys = [up, right, down, left, "u", "r", "1", "6", "n", "p", "p", "h", "s", " "]
   var together = Window(seed), apart = Window(seed)
   for burst in bursts {
     keys = burst.keys.map(pick => all_keys[pick % all_keys.size])
@@ -577,8 +593,20 @@ test "h, s and Space are paused behind the message, and an open route keeps its 
 }
 
 // What a player who followed the rules on paper would have: the plain model of the puzzle as it was
-// dealt, and after each move since.
-type Notebook { level: Int, dealt: Puzzle, boards: List<Model> }
+// dealt, and after each move since, and the help that they've had. What a hint advises is taken
+// from the real code, as the plain search is too slow for the high levels. hint.tests compares the
+// two.
+type Notebook {
+  level: Int,
+  dealt: Puzzle,
+  boards: List<Model>,
+  rolls: List<Direction> = [],
+  is_hint_showing: Bool = false,
+  route_move: Int? = none,
+  hints: Int = 0,
+  was_route_shown: Bool = false,
+  was_route_shown_before_win: Bool = false,
+}
 
 fn Notebook.new(level: Int, take dealt: Puzzle) -> Notebook {
   Notebook { level, boards: [model.model_of(dealt.start)], dealt }
@@ -593,16 +621,62 @@ fn Notebook.tiles_to_go(self) -> Int {
 }
 
 fn Notebook.roll(edit self, direction: Direction) {
+  if @route_move is not none { return }
   (dx, dy) = [(0, -1), (1, 0), (0, 1), (-1, 0)][Int(direction)]
   var next = copy @boards[@moves()]
-  if @tiles_to_go() > 0 and next.roll(dx, dy) { @boards.push(next) }
+  if @tiles_to_go() == 0 or not next.roll(dx, dy) { return }
+  @boards.push(next)
+  @rolls.push(direction)
+  @is_hint_showing = false
+  if @tiles_to_go() == 0 { @was_route_shown_before_win = @was_route_shown }
+}
+
+fn Notebook.undo(edit self) {
+  if @route_move is some(move) {
+    @route_move = max(move - 1, 0)
+  } else if @rolls.pop() is not none {
+    _ = @boards.pop()
+    @is_hint_showing = false
+  }
+}
+
+fn Notebook.restart(edit self) {
+  for _ in 0..(@route_move else @moves()) { @undo() }
+}
+
+fn Notebook.press_h(edit self) {
+  if @is_hint_showing or @tiles_to_go() == 0 or @route_move is not none { return }
+  @is_hint_showing = true
+  @hints += 1
+}
+
+fn Notebook.press_s(edit self) {
+  @is_hint_showing = false
+  @route_move = if @route_move is none { 0 } else { none }
+}
+
+fn Notebook.press_space(edit self) {
+  move = @route_move else return
+  @route_move = min(move + 1, @dealt.solution.size)
+  @was_route_shown = true
+}
+
+fn Notebook.set_aside(self) -> Notebook {
+  Notebook { ..self, is_hint_showing: false, route_move: none }
+}
+
+fn Notebook.pictured(self) -> Model {
+  move = @route_move else return @boards[@moves()]
+  var route = Notebook(@level, @dealt)
+  for direction in @dealt.solution[..move] { route.roll(direction) }
+  route.boards[move]
 }
 
 fn expect_screen_to_show(screen: Screen, notes: Notebook) {
   (moves, par) = (notes.moves(), notes.dealt.solution.size)
   expect screen.words(0) == "Rolling Paint Cube Level {notes.level} Moves {moves} Par {par}"
 
-  now = notes.boards[moves]
+  now = notes.pictured()
   [top, north, east, west, south, bottom] = now.pointing()
   corner = screen.corner_under("Floor")
   expect screen.tiles(corner) == now.tiles
@@ -612,14 +686,19 @@ fn expect_screen_to_show(screen: Screen, notes: Notebook) {
   expect screen.tiles(screen.corner_under("Pattern")) == model.grid_of(notes.dealt.pattern)
 
   expect screen.words(-2) == expected_status(notes)
-  expect screen.words(-1).starts_with("{expected_first_help(notes)} u undo r restart n new")
+  if notes.route_move is none {
+    expect screen.words(-1).starts_with("{expected_first_help(notes)} u undo r restart n new")
+  } else {
+    expect screen.words(-1) == route_keys
+  }
+
   expect screen.marks_match_colors()
 }
 
 fn expected_top_help(notes: Notebook, has_line: Bool) -> Text {
   var names = List<Text>()
-  if notes.tiles_to_go() > 0 { names.push("h hint") }
-  names.push("s par route")
+  if notes.route_move is none and notes.tiles_to_go() > 0 { names.push("h hint") }
+  if notes.route_move is none { names.push("s par route") }
   if has_line { names.push("p previous puzzle") }
   names.join(" ")
 }
@@ -629,8 +708,35 @@ fn expected_first_help(notes: Notebook) -> Text {
   if notes.level < 9 { "Enter next level" } else { "Enter next puzzle" }
 }
 
+fn expected_hint(notes: Notebook) -> Text {
+  match hint.after(notes.dealt, notes.rolls) {
+    :undo(1) => "Hint: undo 1 move to get back on a par route."
+    :undo(count) => "Hint: undo {count} moves to get back on a par route."
+    :roll(direction, to_go) => {
+      arrow = ["↑", "→", "↓", "←"][Int(direction)]
+      "Hint: roll {arrow}. " + if to_go == 1 { "1 move to go." } else { "{to_go} moves to go." }
+    }
+  }
+}
+
+fn expected_ending(notes: Notebook) -> Text? {
+  if notes.was_route_shown_before_win { return "route shown." }
+  match notes.hints {
+    0 => none
+    1 => "with 1 hint."
+    else => "with {notes.hints} hints."
+  }
+}
+
 fn expected_status(notes: Notebook) -> Text {
   (moves, par, to_go) = (notes.moves(), notes.dealt.solution.size, notes.tiles_to_go())
+  if notes.route_move is some(move) { return "Par route: move {move} of {par}" }
+  if notes.is_hint_showing { return expected_hint(notes) }
+  if to_go == 0 and expected_ending(notes) is some(ending) {
+    if moves == par { return "Solved in {par} moves, which is par, {ending}" }
+    return "Solved in {moves} moves, {moves - par} over par, {ending}"
+  }
+
   if to_go == 0 and moves == par { return "Perfect! Solved in {par} moves, which is par." }
   if to_go == 0 {
     return "Solved in {moves} moves, {moves - par} over the par of {par}."
@@ -685,7 +791,7 @@ fn Keyboard.letter(self, letter: Str) -> Text {
   if @has_caps_lock { letter.upper_ascii() } else { letter }
 }
 
-// Random arrows seldom win, so `solve` restarts and then types the solution.
+// Random arrows seldom win, so `solve` closes the route, restarts and then types the solution.
 type Keystroke =
   | arrow(Direction)
   | undo
@@ -696,6 +802,9 @@ type Keystroke =
   | enter
   | choose(Level)
   | solve
+  | hint
+  | route
+  | space
 
 type Keystrokes = List<Keystroke> where it.size <= 40
 
@@ -711,35 +820,56 @@ fn play_along(seed: Int, keystrokes: [Keystroke], size: (Int, Int), keyboard: Ke
       }
       :undo | :backspace => {
         keys = if keystroke is :undo { keyboard.letter("u") } else { keyboard.backspace }
-        notes.boards.truncate(max(notes.moves(), 1))
+        notes.undo()
       }
       :restart => {
         keys = keyboard.letter("r")
-        notes.boards.truncate(1)
+        notes.restart()
       }
       :solve => {
-        keys = keyboard.letter("r") + keyboard.arrows(notes.dealt.solution)
-        notes.boards.truncate(1)
+        if notes.route_move is not none {
+          keys = keyboard.letter("s")
+          notes.press_s()
+        }
+
+        keys += keyboard.letter("r") + keyboard.arrows(notes.dealt.solution)
+        notes.restart()
         for direction in copy notes.dealt.solution { notes.roll(direction) }
         expect notes.tiles_to_go() == 0
+      }
+      :hint => {
+        keys = keyboard.letter("h")
+        notes.press_h()
+      }
+      :route => {
+        keys = keyboard.letter("s")
+        notes.press_s()
+      }
+      :space => {
+        keys = " "
+        notes.press_space()
       }
       :another => (keys, new_level) = (keyboard.letter("n"), notes.level)
       :previous => {
         keys = keyboard.letter("p")
-        line.push_back(notes)
-        notes = line.pop_front() else panic("one was just added")
+        if line.pop_front() is some(front) {
+          line.push_back(notes.set_aside())
+          notes = front
+        }
       }
       :choose(level) => (keys, new_level) = ("{Int(level) + 1}", Int(level) + 1)
       :enter => {
         keys = keyboard.enter
-        if notes.tiles_to_go() == 0 { new_level = min(notes.level + 1, 9) }
+        if notes.tiles_to_go() == 0 and notes.route_move is none {
+          new_level = min(notes.level + 1, 9)
+        }
       }
     }
 
     frame = render_after(edit state, keys, size)
     if new_level is some(number) {
       expect state.game.puzzle != notes.dealt
-      line.push_front(notes)
+      line.push_front(notes.set_aside())
       if line.size == 10 { _ = line.pop_back() }
       notes = Notebook(number, state.game.puzzle)
     }
@@ -764,7 +894,8 @@ test "after any keys, the whole screen shows the game as it is" (
 test "so it does after each key, however the terminal sends it" {
   rolls = Direction.all.map(direction => Keystroke.arrow(direction))
   rest: List<Keystroke> = [:undo, :backspace, :restart, :another, :solve, :enter, :choose(:five)]
-  play_along(0, rolls + rolls + rest + [Keystroke.previous], (80, 24), each(Keyboard.all))
+  helped: List<Keystroke> = [:previous, :hint, :route, :space, :backspace, :route]
+  play_along(0, rolls + rolls + rest + helped, (80, 24), each(Keyboard.all))
 }
 
 // Generated lists are mostly short, and leave the cube near where it started.
@@ -787,4 +918,75 @@ test "so it does while puzzles in every state of play go around a full line" {
     + Direction.all.map(direction => Keystroke.arrow(direction))
     + List.filled(5, Keystroke.previous)
   play_along(seed, List.filled_by(400, _ => choices[rng.below(choices.size)]), (80, 24), :xterm)
+}
+
+// Generated lists seldom stay with one puzzle for long enough to mix its help with its wins.
+test "so it does while hints, the route and wins are mixed" {
+  seed = each(0..5)
+  var rng = random.new(seed)
+  others: List<Keystroke> = [
+    :hint,
+    :hint,
+    :route,
+    :route,
+    :space,
+    :undo,
+    :restart,
+    :solve,
+    :previous,
+  ]
+  choices = others + Direction.all.map(direction => Keystroke.arrow(direction))
+  var keystrokes = List<Keystroke>()
+  for level in Level.all {
+    keystrokes.push(:choose(level))
+    keystrokes.append(List.filled_by(40, _ => choices[rng.below(choices.size)]))
+  }
+
+  play_along(seed, keystrokes, window_sizes[seed], :xterm)
+}
+
+test "so it does at each move of the route, at every level" {
+  level = each(Level.all)
+  start: List<Keystroke> = [:choose(level), :arrow(:north), :arrow(:south), :route]
+  steps = List.filled(15, Keystroke.space) + List.filled(15, Keystroke.undo)
+  play_along(0, start + steps + [Keystroke.route], each(window_sizes), :xterm)
+}
+
+test "after 1,000 moves in the smallest windows, the hints win in par and all is whole" {
+  size = each((54, 22), (80, 14))
+  var state = App(0), rng = random.new(0)
+  _ = type_keys(edit state, "9", size)
+  var notes = Notebook(9, state.game.puzzle)
+  while notes.moves() < 1000 { notes.roll(Direction.all[rng.below(4)]) }
+  _ = type_keys(edit state, keys_for(notes.rolls), size)
+
+  while notes.tiles_to_go() > 0 {
+    notes.press_h()
+    hinted = Screen(render_after(edit state, "h", size))
+    expect_screen_to_show(hinted, notes)
+    expect hinted.words(1) == "h hint s par route p previous puzzle"
+
+    notes.press_s()
+    expect_screen_to_show(Screen(render_after(edit state, "s", size)), notes)
+    notes.press_s()
+
+    // Do as the words on the screen say.
+    var keys = "s"
+    match hinted.words(-2).words().list() {
+      ["Hint:", "undo", number, ..] => for _ in 0..(number.to_int() else panic("no number")) {
+        keys += "u"
+        notes.undo()
+      }
+      ["Hint:", "roll", arrow, ..] => {
+        direction = Direction.all[["↑.", "→.", "↓.", "←."].find(arrow) else panic("no arrow")]
+        keys += keys_for([direction])
+        notes.roll(direction)
+      }
+      else => panic("there's no hint")
+    }
+
+    expect_screen_to_show(Screen(render_after(edit state, keys, size)), notes)
+  }
+
+  expect notes.moves() == notes.dealt.par()
 }
