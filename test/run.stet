@@ -19,9 +19,9 @@ const rows = 24
 
 // A wait that a player would notice. The average is judged, so that one stall on a busy machine
 // doesn't fail the test.
-const max_average_deal = 250ms
+const max_average_wait = 250ms
 
-// Above the pictures are the header and a blank row, and below them the status and the keys.
+// Above the pictures are the header and a row of keys, and below them the status and more keys.
 const rows_above = 2
 const rows_below = 2
 
@@ -74,6 +74,48 @@ fn solve(terminal: net.Conn, edit screen: tui.Pane, level: Level) {
   wait_for(terminal, edit screen, "Perfect!")
 }
 
+fn status_line(screen: tui.Pane) -> Text {
+  screen.frame(0).text().lines()[rows - rows_below].trim()
+}
+
+// Types these keys, and then opens and closes the route, to see that they've all been handled.
+fn play_keys(terminal: net.Conn, edit screen: tui.Pane, keys: Str) {
+  terminal.add((keys + "s").bytes)
+  wait_for(terminal, edit screen, "my game")
+  terminal.add("s".bytes)
+  wait_for(terminal, edit screen, "r restart")
+}
+
+// Paces up and down the puzzle for over 1,000 moves, and then does as each hint says.
+fn follow_hints(terminal: net.Conn, edit screen: tui.Pane) {
+  for _ in 0..11 {
+    play_keys(terminal, edit screen, (arrow(:south) + arrow(:north)).repeat(50))
+  }
+
+  var hints = 0, waiting = 0s
+  while not status_line(screen).starts_with("Solved") {
+    asked = Clock.monotonic()
+    terminal.add("h".bytes)
+    wait_for(terminal, edit screen, if hints == 0 { "a par route." } else { "to go." })
+    waiting += Clock.monotonic() - asked
+    hints += 1
+
+    keys = match status_line(screen).words().list() {
+      ["Hint:", "undo", count, ..] => "u".repeat(count.to_int() else panic("{count} is no number"))
+      ["Hint:", "roll", "←.", ..] => arrow(:west)
+      ["Hint:", "roll", "↑.", ..] => arrow(:north)
+      ["Hint:", "roll", "↓.", ..] => arrow(:south)
+      ["Hint:", "roll", "→.", ..] => arrow(:east)
+      else => panic("{status_line(screen)} is no hint")
+    }
+
+    play_keys(terminal, edit screen, keys)
+  }
+
+  wait_for(terminal, edit screen, "which is par, with {hints} hints.")
+  if waiting / hints > max_average_wait { panic("a hint took {waiting / hints} on average") }
+}
+
 fn main() {
   program = settings.program("PROGRAM") else panic("PROGRAM isn't set")
   options = exec.Start {
@@ -109,10 +151,13 @@ fn main() {
     wait_for(terminal, edit screen, shown)
   }
 
+  terminal.add("9".bytes)
+  follow_hints(terminal, edit screen)
+
   terminal.add("q".bytes)
 
   // Read to the end, since it can't end while the terminal's buffer is full.
   while tasks.limit_waits(10s, () => terminal.next()) is not none {}
   if not exec.wait_for_end(child) is :exited(0) { panic("it didn't end cleanly") }
-  if dealing / puzzles > max_average_deal { panic("a deal took {dealing / puzzles} on average") }
+  if dealing / puzzles > max_average_wait { panic("a deal took {dealing / puzzles} on average") }
 }
