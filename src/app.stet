@@ -2,7 +2,7 @@
 // aside. This module knows nothing about the screen.
 import random { Rng }
 import ./deal { Level }
-import ./game { Game }
+import ./game { Game, Help }
 
 const max_line_size = 9
 
@@ -16,8 +16,10 @@ pub type App {
   rng: Rng,
 }
   claim @line.size <= 9
+  claim every kept in @line { kept.game.aid is :nothing }
 
-spec fn App.in_hand(self) -> SetAside { SetAside { game: @game, level: @level } }
+// The player's own game, apart from any hint or route that's showing.
+spec fn App.in_hand(self) -> SetAside { SetAside { game: @game.without_aid(), level: @level } }
 
 // How many of the player's puzzles, in hand or in the line, are just like this one.
 spec fn App.copies_of(self, wanted: SetAside) -> Int {
@@ -37,6 +39,7 @@ pub fn App.new(seed: Int) -> App {
 pub fn App.deal_at(edit self, level: Level) {
   claim @level == level and @game.moves.is_empty() and not @game.is_won()
   claim level.is_met_by(@game.puzzle) and @game.puzzle != old @game.puzzle
+  claim @game.help == Help {} and @game.aid is :nothing
   claim terminates
 
   // Only the puzzle at the back of a full line is lost.
@@ -68,6 +71,7 @@ pub fn App.advance(edit self) {
 pub fn App.bring_back(edit self) {
   claim never panics
   claim [@in_hand()] + @line == old @line + [(old self).in_hand()]
+  claim @game == if (old @line).first() is some(front) { front.game } else { old @game }
 
   // No puzzle is lost, repeated or changed.
   claim every kept: SetAside { @copies_of(kept) == (old self).copies_of(kept) }
@@ -78,7 +82,7 @@ pub fn App.bring_back(edit self) {
   @line.push(replaced)
 }
 
-// Takes this puzzle in hand, and returns the one that was there.
+// Takes this puzzle in hand, and returns the one that was there, without its hint or route.
 fn App.exchange(edit self, take next: Game, level: Level) -> SetAside {
   @game.close_aid()
   SetAside { game: replace(edit @game, next), level: replace(edit @level, level) }

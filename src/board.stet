@@ -60,3 +60,12 @@ pub proof fn one_more_roll(start: Board, route: [Direction], last: Direction) {
     one_more_roll(next, route[1..], last)
   }
 }
+
+pub proof fn in_two_legs(start: Board, first: [Direction], second: [Direction]) {
+  claim start.after(first + second)
+    == if start.after(first) is some(middle) { middle.after(second) } else { none }
+
+  if first.first() is some(direction) and start.rolled(direction) is some(next) {
+    in_two_legs(next, first[1..], second)
+  }
+}

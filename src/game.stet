@@ -8,7 +8,7 @@ import ./puzzle { Puzzle }
 pub type Aid = nothing | hint(Hint) | route(step: Size)
 
 // The help that the player has had with a puzzle.
-pub data Help { hints: Int = 0, was_route_shown: Bool = false }
+pub data Help { hints: Size = 0, was_route_shown: Bool = false }
 
 pub type Game {
   pub readonly puzzle: Puzzle,
@@ -23,8 +23,40 @@ pub type Game {
   // The board is always just what the counted moves make of the puzzle.
   claim @puzzle.start.after(@moves) == @board
 
+  // Play stops at a win, so only the last move can have made the pattern.
+  claim every done in 0..@moves.size {
+    not @puzzle.start.is_won_by(@moves[..done], @puzzle.pattern)
+  }
+
+  // A hint that's showing is never out of date.
+  claim if @aid is :hint(advice) {
+    advice.is_right(@puzzle, @moves) and @board.floor != @puzzle.pattern
+  }
+
+  // Nothing is given away without being counted.
+  claim if @aid is :hint(_) { @help.hints > 0 }
+  claim if @aid is :route(step) {
+    step <= @puzzle.par() and (step == 0 or @help.was_route_shown)
+  }
+
+  // A win is judged by all the help that came before it, and by none that came after.
+  claim every method {
+    if @is_won() {
+      @help_at_last_roll == if (old self).is_won() { old @help_at_last_roll } else { old @help }
+    }
+  }
+
+// The same game, with no hint showing and the route closed.
+pub spec fn Game.without_aid(self) -> Game { Game { ..self, aid: :nothing } }
+
+// Whether the puzzle, the floor, the cube and the moves are all as they were.
+pub spec fn Game.is_played_as(self, before: Game) -> Bool {
+  @puzzle == before.puzzle and @board == before.board and @moves == before.moves
+}
+
 pub fn Game.new(take dealt: Puzzle) -> Game {
   claim result.puzzle == dealt and result.moves.is_empty() and result.board == dealt.start
+  claim result.help == Help {} and result.aid is :nothing
 
   Game { board: dealt.start, puzzle: dealt, moves: [] }
 }
@@ -40,9 +72,9 @@ pub fn Game.is_won(self) -> Bool {
 // Does nothing at the floor's edge, or once the puzzle is won, so that a stray key can't spoil it.
 pub fn Game.roll(edit self, direction: Direction) {
   claim never panics
-  claim @puzzle == old @puzzle
+  claim @puzzle == old @puzzle and @help == old @help
   claim if not (old self).is_won() and (old @board).rolled(direction) is some(next) {
-    @board == next and @moves == old @moves + [direction]
+    @board == next and @moves == old @moves + [direction] and @aid is :nothing
   } else {
     self == old self
   }
@@ -59,8 +91,9 @@ pub fn Game.roll(edit self, direction: Direction) {
 // Takes back the last move, if there is one. Rolling back wouldn't do, as that swaps paint too.
 pub fn Game.undo(edit self) {
   claim never panics
-  claim @puzzle == old @puzzle
+  claim @puzzle == old @puzzle and @help == old @help
   claim @moves == (old @moves)[..max((old @moves).size - 1, 0)]
+  claim @aid == if (old @moves).is_empty() { old @aid } else { :nothing }
 
   last = @moves.pop() else return
   proof board.one_more_roll(@puzzle.start, @moves, last)
@@ -71,6 +104,7 @@ pub fn Game.undo(edit self) {
 pub fn Game.restart(edit self) {
   claim never panics
   claim @puzzle == old @puzzle and @moves.is_empty() and @board == @puzzle.start
+  claim @help == old @help and @aid == if (old @moves).is_empty() { old @aid } else { :nothing }
 
   // With no move to take back, a hint stays.
   if @moves.is_empty() { return }
@@ -79,6 +113,15 @@ pub fn Game.restart(edit self) {
 
 // Does nothing while a hint or the route is showing, or once the puzzle is won.
 pub fn Game.ask_for_hint(edit self) {
+  claim @is_played_as(old self)
+  claim if (old @aid) is :nothing and not (old self).is_won() {
+    @aid is :hint(_)
+      and @help.hints == (old @help).hints + 1
+      and @help.was_route_shown == (old @help).was_route_shown
+  } else {
+    self == old self
+  }
+
   if @aid is not :nothing or @is_won() { return }
   @aid = :hint(hint.after(@puzzle, @moves))
   @help.hints += 1
@@ -87,9 +130,22 @@ pub fn Game.ask_for_hint(edit self) {
 pub fn Game.is_route_open(self) -> Bool { @aid is :route(_) }
 
 // Shows the route at move 0, which gives nothing away.
-pub fn Game.open_route(edit self) { @aid = :route(0) }
+pub fn Game.open_route(edit self) {
+  claim @is_played_as(old self) and @help == old @help and @aid == :route(0)
+
+  @aid = :route(0)
+}
 
 pub fn Game.step_forward(edit self) {
+  claim @is_played_as(old self)
+  claim if (old @aid) is :route(step) {
+    @aid is :route(now)
+      and now == min(step + 1, @puzzle.par())
+      and @help == Help { ..old @help, was_route_shown: true }
+  } else {
+    self == old self
+  }
+
   if @aid is :route(step) and step < @puzzle.par() {
     @aid = :route(step + 1)
     @help.was_route_shown = true
@@ -97,14 +153,26 @@ pub fn Game.step_forward(edit self) {
 }
 
 pub fn Game.step_back(edit self) {
+  claim @is_played_as(old self) and @help == old @help
+  claim @aid == if (old @aid) is :route(step) { :route(max(step - 1, 0)) } else { old @aid }
+
   if @aid is :route(step) and step > 0 { @aid = :route(step - 1) }
 }
 
-pub fn Game.close_aid(edit self) { @aid = :nothing }
+pub fn Game.close_aid(edit self) {
+  claim self == (old self).without_aid()
+
+  @aid = :nothing
+}
 
 // The board for the pictures, which is the player's own unless the route is open.
 pub fn Game.shown_board(self) -> Board {
+  claim never panics
+  claim @puzzle.start.after(if @aid is :route(step) { @puzzle.solution[..step] } else { @moves })
+    == result
+
   :route(step) = @aid else return @board
+  proof board.in_two_legs(@puzzle.start, @puzzle.solution[..step], @puzzle.solution[step..])
   replay(@puzzle.start, @puzzle.solution[..step]) else panic("a solution stays on the floor")
 }
 

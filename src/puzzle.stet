@@ -15,6 +15,9 @@ pub type Puzzle {
   claim search.needs_at_least(@start, @pattern, @solution.size)
   claim @start.floor != @pattern
 
+  // Where several arrows would do, the solution takes the first of ← ↑ ↓ →.
+  claim search.takes_first_arrows(@start, @pattern, @solution)
+
 // Returns none if the floor matches already, or can't be made to in `max_par` moves.
 pub fn Puzzle.solved_within(start: Board, pattern: Floor, max_par: Size) -> Puzzle? {
   claim (result is none)

@@ -15,6 +15,7 @@ pub fn shortest_route(start: Board, pattern: Floor, max_moves: Size) -> List<Dir
     start.is_won_by(route, pattern)
       and route.size <= max_moves
       and needs_at_least(start, pattern, route.size)
+      and takes_first_arrows(start, pattern, route)
   }
 
   claim if result is none { needs_at_least(start, pattern, max_moves + 1) }
@@ -38,11 +39,39 @@ pub spec fn needs_at_least(start: Board, pattern: Floor, moves: Int) -> Bool {
   }
 }
 
+// Whether no arrow that comes before this one in ← ↑ ↓ → starts a win in `moves` moves or fewer.
+pub spec fn is_first_arrow(start: Board, pattern: Floor, chosen: Direction, moves: Int) -> Bool {
+  every other: Direction {
+    if rank(other) < rank(chosen) and start.rolled(other) is some(next) {
+      needs_at_least(next, pattern, moves)
+    }
+  }
+}
+
+// This mustn't use `arrow_order`, which it checks.
+pub spec fn rank(direction: Direction) -> Int {
+  match direction {
+    :west => 0
+    :north => 1
+    :south => 2
+    :east => 3
+  }
+}
+
+// Whether that's so of each move of a route.
+pub spec fn takes_first_arrows(start: Board, pattern: Floor, route: [Direction]) -> Bool {
+  first = route.first() else return true
+  is_first_arrow(start, pattern, first, route.size)
+    and start.rolled(first) is some(next)
+    and takes_first_arrows(next, pattern, route[1..])
+}
+
 // Returns the first route in the arrows' order that makes the pattern in `budget` moves or fewer.
 pub fn route_within(start: Board, pattern: Floor, budget: Int) -> List<Direction>? {
   require budget >= 0
 
   claim if result is some(route) { start.is_won_by(route, pattern) and route.size <= budget }
+  claim if result is some(route) { takes_first_arrows(start, pattern, route) }
   claim if result is none { needs_at_least(start, pattern, budget + 1) }
 
   // A roll changes one tile at most, so there's no hope if more are wrong than there are moves.

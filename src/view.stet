@@ -34,6 +34,10 @@ pub fn show(edit state: App, window: (Size, Size)) {
   claim before Game.undo(_) { last picture_places(_, window) returned some(_) }
   claim before Game.restart(_) { last picture_places(_, window) returned some(_) }
 
+  // Nor is any help given or counted.
+  claim before Game.ask_for_hint(_) { last picture_places(_, window) returned some(_) }
+  claim before Game.step_forward(_) { last picture_places(_, window) returned some(_) }
+
   // The view runs again for each key, so one right behind a deal is judged by the new puzzle.
   if picture_places(state, window) is not none {
     if state.game.is_route_open() {
@@ -90,6 +94,9 @@ fn handle_play_keys(edit current: Game) {
 }
 
 fn handle_route_keys(edit current: Game) {
+  // No key of the route's touches the player's own game.
+  claim current.is_played_as(old current)
+
   if ui.is_pressed(:char(' ')) { current.step_forward() }
   if is_undo_pressed() { current.step_back() }
   if is_letter_pressed('r') { current.open_route() }
