@@ -50,6 +50,8 @@ pub fn after(dealt: Puzzle, moves: [Direction]) -> Hint {
 
   var current = dealt.start, rest = dealt.solution
   for kept, direction in moves {
+    // `current` is the board after the kept moves, and `rest` is the first way to win in par from
+    // it.
     invariant dealt.start.after(moves[..kept]) == current
     invariant kept + rest.size == dealt.par() and current.is_won_by(rest, dealt.pattern)
     invariant search.takes_first_arrows(current, dealt.pattern, rest)
@@ -59,6 +61,8 @@ pub fn after(dealt: Puzzle, moves: [Direction]) -> Hint {
     prove moves[..kept] + [direction] == moves[..kept + 1]
     proof goes_on_from(dealt, moves[..kept], current, rest)
     current = current.rolled(direction) else panic("these moves have been played before")
+
+    // Only a move that leaves this way needs a search for another.
     rest = if direction == rest[0] {
       copy rest[1..]
     } else {
@@ -67,7 +71,6 @@ pub fn after(dealt: Puzzle, moves: [Direction]) -> Hint {
           not begins_par_route(dealt, moves[..longer])
         } by {
           is_out_of_reach(dealt, moves[..kept + 1], current, moves[kept + 1..longer])
-          prove moves[..kept + 1] + moves[kept + 1..longer] == moves[..longer]
         }
 
         return :undo(moves.size - kept)
@@ -115,8 +118,6 @@ proof fn hints_keep_to_par_route(dealt: Puzzle, moves: [Direction], hints: [Hint
     begins_par_route(dealt, end) and end.size == moves.size + hints.size
   }
 
-  prove moves[..moves.size] == moves
-
   if hints.first() is some(first) and first.is_right(dealt, moves) {
     hints_keep_to_par_route(dealt, first.applied_to(moves), hints[1..])
   }
@@ -142,11 +143,7 @@ proof fn is_out_of_reach(dealt: Puzzle, moves: [Direction], here: Board, more: [
       moves.size + more.size + rest.size > dealt.par()
     }
   } by {
-    prove moves + more + rest == moves + (more + rest)
     board.in_two_legs(dealt.start, moves, more + rest)
-    prove if dealt.start.is_won_by(moves + more + rest, dealt.pattern) {
-      here.is_won_by(more + rest, dealt.pattern)
-    }
   }
 }
 
@@ -170,6 +167,5 @@ proof fn first_roll_is_right(dealt: Puzzle, moves: [Direction], here: Board, res
     }
   }
 
-  board.one_more_roll(dealt.start, moves, rest[0])
   if here.rolled(rest[0]) is some(next) { goes_on_from(dealt, moves + [rest[0]], next, rest[1..]) }
 }
