@@ -34,6 +34,7 @@ None.
 - The route counts as shown only once I step forward.
 - Help stays with its puzzle through undo, restart and the line, and a newly dealt puzzle has none. Watching the route after a win doesn't change that win's message, but counts for any later win.
 - A win's message says whether it was par or how many moves over. After help it ends with the number of hints, or with "route shown" whatever the hints. "1 move" and "1 hint" are in the singular.
+- The status line never wraps, as that would take a row from the pictures. At 54 columns, a win's message is whole up to 9,999 moves and 9,999 hints, and may end in an ellipsis beyond that.
 - The row under the header names h during play, s during play and on a finished floor, and p while the line has a puzzle in it, so that they take no room from the pictures or the help. While the route is open, the help names Space, u, r and s.
 - After level 9, Enter deals another level 9.
 - Letter keys work in either case. Ctrl-H counts as Backspace, since some terminals send it for that key.
