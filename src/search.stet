@@ -1,13 +1,20 @@
 // Finds the fewest moves that turn a floor into a pattern.
 //
-// The search is depth first, with a budget of moves that grows by one until a route fits it. It
-// keeps no table of boards, so it needs next to no memory.
+// The search is depth first, with a budget of moves that grows by one until a route fits it. Many
+// routes lead to the same board, so it remembers the boards that it has given up on.
 import ./board { Board }
 import ./cube { Direction }
 import ./floor { Floor }
 
 // ← ↑ ↓ →. Where several arrows would do, a route takes the first of them.
 const arrow_order: [Direction; 4] = [:west, :north, :south, :east]
+
+// With fewer moves left than this, it's quicker to search again than to look a board up.
+const min_budget_to_remember = 8
+
+// `dead_ends` has the largest budget that has failed from each board.
+type Search { pattern: Floor, dead_ends: Map<Board, Int> = Map() }
+  claim every from, budget in @dead_ends { needs_at_least(from, @pattern, budget + 1) }
 
 // Returns a shortest route that makes the pattern, or none if that takes more than `max_moves`.
 pub fn shortest_route(start: Board, pattern: Floor, max_moves: Size) -> List<Direction>? {
@@ -20,12 +27,13 @@ pub fn shortest_route(start: Board, pattern: Floor, max_moves: Size) -> List<Dir
 
   claim if result is none { needs_at_least(start, pattern, max_moves + 1) }
 
-  var budget = 0
+  var search = Search { pattern }, budget = 0
   while budget <= max_moves {
     // Every smaller budget has failed, so the first route that's found is a shortest one.
     invariant needs_at_least(start, pattern, budget)
+    invariant search.pattern == pattern
 
-    if route_within(start, pattern, budget) is some(route) { return route }
+    if search.explore(start, budget) is some(route) { return route }
     budget += 1
   }
 
@@ -74,29 +82,46 @@ pub fn route_within(start: Board, pattern: Floor, budget: Int) -> List<Direction
   claim if result is some(route) { takes_first_arrows(start, pattern, route) }
   claim if result is none { needs_at_least(start, pattern, budget + 1) }
 
+  var search = Search { pattern }
+  search.explore(start, budget)
+}
+
+fn Search.explore(edit self, start: Board, budget: Int) -> List<Direction>? {
+  require budget >= 0
+
+  claim @pattern == old @pattern
+  claim if result is some(route) { start.is_won_by(route, @pattern) and route.size <= budget }
+  claim if result is some(route) { takes_first_arrows(start, @pattern, route) }
+  claim if result is none { needs_at_least(start, @pattern, budget + 1) }
+
   // A roll changes one tile at most, so there's no hope if more are wrong than there are moves.
-  if start.floor.mismatches(pattern) > budget {
+  if start.floor.mismatches(@pattern) > budget {
     prove every route: List<Direction> {
-      if start.is_won_by(route, pattern) { route.size >= start.floor.distance(pattern) }
+      if start.is_won_by(route, @pattern) { route.size >= start.floor.distance(@pattern) }
     } by {
-      each_mismatch_takes_a_move(start, route, pattern)
+      each_mismatch_takes_a_move(start, route, @pattern)
     }
 
     return none
   }
 
-  if start.floor == pattern { return [] }
+  if start.floor == @pattern { return [] }
   if budget == 0 { return none }
 
+  is_remembered = budget >= min_budget_to_remember
+  if is_remembered and @dead_ends.get(start) is some(failed) and failed >= budget { return none }
+
   for at, direction in arrow_order {
+    invariant @pattern == old @pattern
     invariant every tried in arrow_order[..at] {
-      if start.rolled(tried) is some(next) { needs_at_least(next, pattern, budget) }
+      if start.rolled(tried) is some(next) { needs_at_least(next, @pattern, budget) }
     }
 
     next = start.rolled(direction) else continue
-    if route_within(next, pattern, budget - 1) is some(rest) { return [direction] + rest }
+    if @explore(next, budget - 1) is some(rest) { return [direction] + rest }
   }
 
+  if is_remembered { @dead_ends[start] = budget }
   none
 }
 

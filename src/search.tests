@@ -45,3 +45,20 @@ test "of several shortest routes, it takes the first of ← ↑ ↓ → at each 
   all = model.winning_routes(model.model_of(start), model.grid_of(end.floor), route.size)
   expect route == all[0]
 }
+
+// The walks above are too short for the search to remember any boards.
+test "the search agrees with a breadth-first one on a long route, and finds it with moves to spare" {
+  (picture, goal, column, row) = each(
+    ("r.b/.../b.r", "b.r/.../r.b", 1, 1),
+    ("rb./..y/r..", ".yr/.../.br", 0, 1),
+    ("rb../..../....", "..../..../..br", 3, 2),
+  )
+
+  (start, pattern) = (board_of(picture, column, row), floor_of(goal))
+  route = shortest_route(start, pattern, 20) else panic("no route")
+  expect route.size > min_budget_to_remember + 2
+  expect route.size == model.fewest_moves(start, pattern, route.size)
+  expect route_within(start, pattern, route.size - 1) is none
+  expect route_within(start, pattern, route.size) == route
+  expect route_within(start, pattern, route.size + 2) is not none
+}
