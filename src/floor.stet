@@ -121,23 +121,43 @@ spec fn differences(a: [Paint?], b: [Paint?], end: Int) -> Int {
   }
 }
 
-// This is why the search may give up on a floor that has more mismatches than moves left.
-pub proof fn one_tile_mends_one_mismatch(floor: Floor, spot: Spot, paint: Paint?, pattern: Floor) {
-  require floor.has(spot)
-  claim floor.distance(pattern) <= floor.painted(spot, paint).distance(pattern) + 1
+// No route from this tile makes the pattern in fewer moves. The cube has to land on each wrong
+// tile, and if the floor were a checkerboard, it would land on the two shades by turns.
+pub fn Floor.min_moves(self, pattern: Floor, from: Spot) -> Int {
+  require @has(from)
 
-  one_change(
-    floor.tiles,
-    floor.painted(spot, paint).tiles,
-    pattern.tiles,
-    spot.row * max_side + spot.column,
-    max_tiles,
-  )
+  claim result == @landings_needed(pattern, from)
+
+  var wrong = [0, 0]
+  for at in 0..max_tiles { wrong[shade_at(at)] += Int(@tiles[at] != pattern.tiles[at]) }
+
+  shade = shade_at(from.row * max_side + from.column)
+  max(2 * wrong[shade], 2 * wrong[1 - shade] - 1)
 }
 
-proof fn one_change(a: [Paint?], b: [Paint?], c: [Paint?], changed: Int, end: Int) {
-  require a.size == b.size, every at in 0..a.size { at == changed or a[at] == b[at] }
-  claim differences(a, c, end) <= differences(b, c, end) + one_if(changed < end)
+fn shade_at(at: Size) -> Int { (at / max_side + at % max_side) % 2 }
+
+pub spec fn Floor.landings_needed(self, pattern: Floor, from: Spot) -> Int {
+  shade = (from.column + from.row) % 2
+  max(2 * @wrong_tiles(pattern, shade), 2 * @wrong_tiles(pattern, 1 - shade) - 1)
+}
+
+spec fn Floor.wrong_tiles(self, pattern: Floor, shade: Int) -> Int {
+  range_list(0, max_tiles).count(at => shade_at(at) == shade and @tiles[at] != pattern.tiles[at])
+}
+
+// This is why the search may give up on a floor that needs more landings than it has moves left.
+pub proof fn one_roll_is_one_landing(
+  floor: Floor,
+  from: Spot,
+  direction: Direction,
+  paint: Paint?,
+  pattern: Floor,
+) {
+  require floor.has(from), floor.has(from.toward(direction))
+  claim floor.landings_needed(pattern, from)
+    <= floor.painted(from.toward(direction), paint).landings_needed(pattern, from.toward(direction))
+      + 1
 }
 
 // Counts the tiles that have this paint.

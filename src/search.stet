@@ -94,12 +94,13 @@ fn Search.explore(edit self, start: Board, budget: Int) -> List<Direction>? {
   claim if result is some(route) { takes_first_arrows(start, @pattern, route) }
   claim if result is none { needs_at_least(start, @pattern, budget + 1) }
 
-  // A roll changes one tile at most, so there's no hope if more are wrong than there are moves.
-  if start.floor.mismatches(@pattern) > budget {
+  if start.floor.min_moves(@pattern, start.spot) > budget {
     prove every route: List<Direction> {
-      if start.is_won_by(route, @pattern) { route.size >= start.floor.distance(@pattern) }
+      if start.is_won_by(route, @pattern) {
+        route.size >= start.floor.landings_needed(@pattern, start.spot)
+      }
     } by {
-      each_mismatch_takes_a_move(start, route, @pattern)
+      each_landing_takes_a_move(start, route, @pattern)
     }
 
     return none
@@ -125,16 +126,19 @@ fn Search.explore(edit self, start: Board, budget: Int) -> List<Direction>? {
   none
 }
 
-proof fn each_mismatch_takes_a_move(start: Board, route: [Direction], pattern: Floor) {
-  claim if start.is_won_by(route, pattern) { route.size >= start.floor.distance(pattern) }
+proof fn each_landing_takes_a_move(start: Board, route: [Direction], pattern: Floor) {
+  claim if start.is_won_by(route, pattern) {
+    route.size >= start.floor.landings_needed(pattern, start.spot)
+  }
 
   if route.first() is some(first) and start.rolled(first) is some(next) {
-    floor.one_tile_mends_one_mismatch(
+    floor.one_roll_is_one_landing(
       start.floor,
-      next.spot,
+      start.spot,
+      first,
       start.cube.tipped(first).bottom,
       pattern,
     )
-    each_mismatch_takes_a_move(next, route[1..], pattern)
+    each_landing_takes_a_move(next, route[1..], pattern)
   }
 }

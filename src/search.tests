@@ -62,3 +62,10 @@ test "the search agrees with a breadth-first one on a long route, and finds it w
   expect route_within(start, pattern, route.size) == route
   expect route_within(start, pattern, route.size + 2) is not none
 }
+
+test "wrong tiles of one shade take two moves each, or one less if the cube is on the other shade" {
+  (corners, bare) = (board_of("r.r/.../r.r", 1, 1), floor_of(".../.../..."))
+  expect corners.floor.min_moves(bare, corners.spot) == 8
+  expect corners.floor.min_moves(bare, corners.spot.toward(:north)) == 7
+  expect bare.min_moves(bare, corners.spot) == 0
+}
