@@ -4,6 +4,10 @@ import ./floor { Floor, Spot }
 
 pub data Board { floor: Floor, cube: Cube, spot: Spot } where floor.has(spot)
 
+pub spec fn Board.is_clean_start(self) -> Bool {
+  @cube == Cube {} and @floor.paint_at(@spot) is none
+}
+
 // Returns the board after one roll, or none if the cube would fall off the floor.
 pub fn Board.rolled(self, direction: Direction) -> Board? {
   claim never panics

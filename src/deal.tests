@@ -42,6 +42,15 @@ test "par is what a breadth-first search finds" (seed: Int) {
   expect model.fewest_moves(found.start, found.pattern, found.par()) == found.par()
 }
 
+test "from every start, par is what a breadth-first search finds" {
+  found = dealt(each(Level.one, :two, :three, :four), each(0..5))
+  tiled = found.start.floor
+  for spot in tiled.spots().filter(each => tiled.paint_at(each) is none) {
+    moved = found.started_at(spot)
+    expect model.fewest_moves(moved.start, found.pattern, moved.par()) == moved.par()
+  }
+}
+
 test "the same seed deals the same puzzle, and other seeds deal others" {
   expect dealt(:five, 1).start == dealt(:five, 1).start
   expect Set.of(range_of(20).map(seed => dealt(:five, seed).start)).size == 20

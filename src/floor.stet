@@ -60,6 +60,40 @@ pub fn Floor.paint_at(self, spot: Spot) -> Paint? {
   @tiles[spot.row * max_side + spot.column]
 }
 
+// Returns the next bare tile in reading order, where the first follows the last. If no other is
+// bare, that's the same tile.
+pub fn Floor.next_bare(self, from: Spot) -> Spot {
+  require @has(from)
+
+  claim @has(result) and (result == from or @paint_at(result) is none)
+  claim every other: Spot {
+    if @has(other) and is_between(from, other, result) { @paint_at(other) is not none }
+  }
+
+  here = from.row * max_side + from.column
+  for step in 1..max_tiles {
+    at = (here + step) % max_tiles
+    spot = Spot { column: at % max_side, row: at / max_side }
+    if @has(spot) and @paint_at(spot) is none { return spot }
+  }
+
+  from
+}
+
+// Whether a reader who starts after `from`, and goes back to the top from the end, comes to `spot`
+// before `to`.
+pub spec fn is_between(from: Spot, spot: Spot, to: Spot) -> Bool {
+  if is_read_before(from, to) {
+    is_read_before(from, spot) and is_read_before(spot, to)
+  } else {
+    is_read_before(from, spot) or is_read_before(spot, to)
+  }
+}
+
+spec fn is_read_before(a: Spot, b: Spot) -> Bool {
+  a.row < b.row or (a.row == b.row and a.column < b.column)
+}
+
 // Returns this floor with one tile changed.
 pub fn Floor.painted(self, spot: Spot, paint: Paint?) -> Floor {
   require @has(spot)

@@ -111,6 +111,28 @@ pub fn Game.restart(edit self) {
   self = Game { ..Game.new(@puzzle), help: @help }
 }
 
+pub fn Game.can_move_start(self) -> Bool { @moves.is_empty() and not @is_route_open() }
+
+// Sets the cube down on the next bare tile, which becomes the puzzle's start and has its own par.
+pub fn Game.move_start(edit self) {
+  claim if (old @moves).is_empty() and (old @aid) is not :route(_) {
+    @board.spot == (old @board).floor.next_bare((old @board).spot) and @puzzle.start == @board
+  } else {
+    self == old self
+  }
+
+  claim if @board.spot == (old @board).spot { self == old self } else { @aid is :nothing }
+
+  // No paint changes, and it's neither a move nor help.
+  claim @board.floor == (old @board).floor and @board.cube == (old @board).cube
+  claim @puzzle.pattern == (old @puzzle).pattern and @moves == old @moves and @help == old @help
+
+  if not @can_move_start() { return }
+  spot = @board.floor.next_bare(@board.spot)
+  if spot == @board.spot { return }
+  self = Game { ..Game.new(@puzzle.started_at(spot)), help: @help }
+}
+
 // Does nothing while a hint or the route is showing, or once the puzzle is won.
 pub fn Game.ask_for_hint(edit self) {
   claim @is_played_as(old self)

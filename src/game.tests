@@ -2,7 +2,7 @@ import ./cube { Cube }
 import ./sketch { board_of, floor_of }
 
 fn played(start: Board, pattern: Str, route: [Direction]) -> Game {
-  var current = Game(Puzzle.solved_within(start, floor_of(pattern), 8) else panic("no solution"))
+  var current = Game(Puzzle.solved_within(start, floor_of(pattern), 9) else panic("no solution"))
   for direction in route { current.roll(direction) }
   current
 }
@@ -37,6 +37,31 @@ test "a finished floor can't be rolled on, but its last move can be undone" {
   expect won.is_won() and won.moves.size == 4
   won.undo()
   expect won == moving_red([:east, :south, :east])
+}
+
+test "the start moves through the bare tiles in reading order, and comes around" {
+  var current = played(board_of(".r./.rr/..r", 1, 2), "..r/.rr/..r", [])
+  dealt = current
+  for (column, row) in [(0, 0), (2, 0), (0, 1), (0, 2), (1, 2)] {
+    current.move_start()
+    expect current == played(board_of(".r./.rr/..r", column, row), "..r/.rr/..r", [])
+  }
+
+  expect current == dealt
+}
+
+test "the start stays once a move has been made, even if the cube has rolled back to it" {
+  var current = moving_red([:south, :north])
+  current.move_start()
+  expect current == moving_red([:south, :north])
+}
+
+test "on the only bare tile the cube stays, and so does a hint" {
+  var current = played(board_of(".r/rr", 0, 0), "../rr", [])
+  current.ask_for_hint()
+  before = current
+  current.move_start()
+  expect current == before and current.aid is :hint(_)
 }
 
 type Step = roll(Direction) | undo | restart

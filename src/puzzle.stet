@@ -2,7 +2,7 @@
 // search.
 import ./board { Board }
 import ./cube { Direction }
-import ./floor { Floor }
+import ./floor { Floor, Spot }
 import ./search
 
 pub type Puzzle {
@@ -15,11 +15,16 @@ pub type Puzzle {
   claim search.needs_at_least(@start, @pattern, @solution.size)
   claim @start.floor != @pattern
 
+  // The cube always starts clean on a bare tile.
+  claim @start.is_clean_start()
+
   // Where several arrows would do, the solution takes the first of ← ↑ ↓ →.
   claim search.takes_first_arrows(@start, @pattern, @solution)
 
 // Returns none if the floor matches already, or can't be made to in `max_par` moves.
 pub fn Puzzle.solved_within(start: Board, pattern: Floor, max_par: Size) -> Puzzle? {
+  proved require start.is_clean_start()
+
   claim (result is none)
     == (start.floor == pattern or search.needs_at_least(start, pattern, max_par + 1))
   claim if result is some(found) {
@@ -28,6 +33,18 @@ pub fn Puzzle.solved_within(start: Board, pattern: Floor, max_par: Size) -> Puzz
 
   if start.floor == pattern { return none }
   Puzzle { start, pattern, solution: try search.shortest_route(start, pattern, max_par) }
+}
+
+// The same floor and pattern, with the cube on another bare tile, and the par from there.
+pub fn Puzzle.started_at(self, spot: Spot) -> Puzzle {
+  proved require @start.floor.has(spot) and @start.floor.paint_at(spot) is none
+
+  claim result.start == Board { ..@start, spot } and result.pattern == @pattern
+
+  // The cube could roll back to the old start and leave every paint in place, at two moves a tile.
+  tiles_away = (spot.column - @start.spot.column).abs() + (spot.row - @start.spot.row).abs()
+  Puzzle.solved_within(Board { ..@start, spot }, @pattern, @par() + 2 * tiles_away)
+    else panic("every bare tile is a start that can win")
 }
 
 pub fn Puzzle.par(self) -> Size {
