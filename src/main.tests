@@ -94,6 +94,18 @@ test "restart does nothing in a window that has grown, until the pictures have b
   expect screen.contains("Pattern") and not screen.contains("Moves 0")
 }
 
+test "Tab reaches the game through the real event loop, unless it's pressed behind the message" {
+  run_as_written()
+  rows = each(24, 8)
+  Stdin.after(1s, "h")
+  Terminal.after(2s, 80, rows)
+  Signals.after(2s, :winch)
+  Stdin.after(3s, "\t")
+  Terminal.after(4s, 80, 24)
+  Signals.after(4s, :winch)
+  expect last_screen().contains("Hint:") == (rows == 8)
+}
+
 test "Ctrl-C isn't a success" {
   run_as_written()
   Terminal.rows = each(24, 8)  // It works behind the message too.

@@ -29,10 +29,11 @@ table arrow_mark(direction: Direction) -> Str {
 // `window` is the terminal's columns and rows right now. `ui.with_size` wouldn't do, as it gives
 // the size that was last drawn, and a key can arrive between a resize and the next drawing.
 pub fn show(edit state: App, window: (Size, Size)) {
-  // Nothing is rolled, undone or restarted unless places have just been found for the pictures.
+  // The cube stays where it is unless places have just been found for the pictures.
   claim before Game.roll(_, _) { last picture_places(_, window) returned some(_) }
   claim before Game.undo(_) { last picture_places(_, window) returned some(_) }
   claim before Game.restart(_) { last picture_places(_, window) returned some(_) }
+  claim before Game.move_start(_) { last picture_places(_, window) returned some(_) }
 
   // Nor is any help given or counted.
   claim before Game.ask_for_hint(_) { last picture_places(_, window) returned some(_) }
@@ -89,6 +90,7 @@ fn handle_play_keys(edit current: Game) {
 
   if is_undo_pressed() { current.undo() }
   if is_letter_pressed('r') { current.restart() }
+  if ui.is_pressed(:tab) { current.move_start() }
   if is_letter_pressed('h') { current.ask_for_hint() }
   if is_letter_pressed('s') { current.open_route() }
 }

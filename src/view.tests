@@ -1,6 +1,7 @@
 // A Session runs the view with no terminal.
 import random
 import ./cube { Cube }
+import ./floor { Spot }
 import ./model { Model }
 import ./puzzle { Puzzle }
 import ./reader { Screen }
@@ -351,6 +352,7 @@ const play_keys = [
   "s",
   "S",
   " ",
+  "\t",
 ]
 
 test "the arrows, undo, restart, h and s do nothing behind the message, then or later" {
@@ -400,7 +402,8 @@ test "in each size of window, play goes on exactly when the pictures show" {
   var played = App(0)
   played.deal_at(each(Level.one, :four, :nine))
   route = played.game.puzzle.solution
-  (rolls, key) = each((1, keys_for(route[1..2])), (1, "r"), (route.size, "u"), (1, "h"), (1, "s"))
+  (rolls, key) =
+    each((1, keys_for(route[1..2])), (1, "r"), (route.size, "u"), (1, "h"), (1, "s"), (0, "\t"))
   _ = roll(edit played, rolls)
 
   // Pictures first fit somewhere in these ranges, at every level.
@@ -423,7 +426,7 @@ test "keys do the same together as one by one, and never play a hidden puzzle" (
   bursts: Bursts,
 ) {
   sizes = [(80, 12), (80, 24), (30, 8), (52, 20)]  // The first and last fit only some puzzles.
-  all_keys = [up, right, down, left, "u", "r", "1", "6", "n", "p", "p", "h", "s", " "]
+  all_keys = [up, right, down, left, "u", "r", "1", "6", "n", "p", "p", "h", "s", " ", "\t"]
   var together = Window(seed), apart = Window(seed)
   for burst in bursts {
     keys = burst.keys.map(pick => all_keys[pick % all_keys.size])
@@ -592,6 +595,103 @@ test "h, s and Space are paused behind the message, and an open route keeps its 
   expect window.status_after("") == "Par route: move 1 of 5"
 }
 
+// Par is 6 from the middle of the bottom row, where the cube is, and from the top left.
+fn five_starts() -> Window {
+  var window = Window()
+  window.state.game = Game(
+    Puzzle.solved_within(board_of(".r./.rr/..r", 1, 2), floor_of("..r/.rr/..r"), 9)
+      else panic("no solution")
+  )
+  window
+}
+
+// Whether that floor is as it was dealt, with a clean cube on this tile and no moves.
+fn Window.starts_at(edit self, tile: (Int, Int)) -> Bool {
+  screen = @screen()
+  has_board(screen, ".r./.rr/..r", tile, none)
+    and screen.cube_unfolded() == Cube {}
+    and screen.words(0).contains("Level 1 Moves 0")
+}
+
+test "Tab sets the cube down on each bare tile in turn, and then where it was" {
+  var window = five_starts()
+  dealt = window.play("")
+  for tile in [(0, 0), (2, 0), (0, 1), (0, 2), (1, 2)] {
+    _ = window.play("\t")
+    expect window.starts_at(tile)
+  }
+
+  expect window.play("") == dealt
+  expect window.play("\x1b[Z") == dealt  // Shift-Tab isn't Tab.
+}
+
+test "Tab does nothing after a move, and undo and restart return to the tile that I chose" {
+  var window = five_starts()
+  rolled = window.play("\t→")
+  expect has_board(window.screen(), ".../.rr/..r", (1, 0), :red)
+  expect window.play("\t") == rolled
+
+  _ = window.play("u")
+  expect window.starts_at((0, 0))
+  _ = window.play("\t←↓r")
+  expect window.starts_at((2, 0))
+}
+
+test "a win in par from the tile that I chose is perfect, and Tab then does nothing" {
+  var window = five_starts()
+  won = window.play("\t→↓→←→↑")
+  expect status_line(won) == "Perfect! Solved in 6 moves, which is par."
+  expect window.play("\t") == won
+}
+
+test "par, the hint and the route are those of the tile that I chose" {
+  var window = five_starts()
+  _ = window.play("\t".repeat(each(1..=4)))
+  Puzzle { start, pattern, .. } = window.state.game.puzzle
+  par = model.fewest_moves(start, pattern, 12) else panic("no solution")
+  route = model.winning_routes(model.model_of(start), model.grid_of(pattern), par)[0]
+  expect window.screen().words(0).ends_with("Par {par}")
+  expect window.status_after("h") == "Hint: roll {arrow_mark(route[0])}. {par} moves to go."
+  expect window.status_after("s") == "Par route: move 0 of {par}"
+  expect window.starts_at((start.spot.column, start.spot.row))
+  expect window.status_after("s" + keys_for(route))
+    == "Solved in {par} moves, which is par, with 1 hint."
+}
+
+test "Tab takes a hint off the screen, but the help that I've had still counts" {
+  var window = five_starts()
+  expect window.status_after("h") == "Hint: roll ↑. 6 moves to go."
+  expect not window.play("\t").contains("Hint")
+  expect window.status_after("→↓→←→↑") == "Solved in 6 moves, which is par, with 1 hint."
+
+  window = five_starts()
+  expect window.status_after("s s\t→↓→←→↑") == "Solved in 6 moves, which is par, route shown."
+}
+
+test "the tile that I chose stays with its puzzle in the line" {
+  var window = five_starts()
+  _ = window.play("\t\tnp")
+  expect window.starts_at((2, 0))
+  expect window.play("↓").contains("Moves 1")
+  _ = window.play("r")
+  expect window.starts_at((2, 0))
+}
+
+test "Tab does nothing with the route open or behind the message, but works after a bump" {
+  var window = five_starts()
+  _ = window.play("s\ts")
+  expect window.starts_at((1, 2))
+
+  window.resize((30, 8))
+  _ = window.play("\t")
+  window.resize((80, 24))
+  _ = window.play("")
+  expect window.starts_at((1, 2))
+
+  _ = window.play("↓\t")
+  expect window.starts_at((0, 0))
+}
+
 // What a player who followed the rules on paper would have: the plain model of the puzzle as it was
 // dealt, and after each move since, and the help that they've had. What a hint advises is taken
 // from the real code, as the plain search is too slow for the high levels. hint.tests compares the
@@ -659,6 +759,21 @@ fn Notebook.press_space(edit self) {
   move = @route_move else return
   @route_move = min(move + 1, @dealt.solution.size)
   @was_route_shown = true
+}
+
+// The new par is taken from the real code, like a hint. deal.tests compares it with the plain
+// search.
+fn Notebook.press_tab(edit self) {
+  if @moves() > 0 or @route_move is not none { return }
+  edit now = @boards[0]
+  loop {
+    now.x += 1
+    if now.x == now.tiles[0].size { (now.x, now.y) = (0, (now.y + 1) % now.tiles.size) }
+    if now.tiles[now.y][now.x] is none { break }
+  }
+
+  @dealt = @dealt.started_at(Spot { column: now.x, row: now.y })
+  @is_hint_showing = false
 }
 
 fn Notebook.set_aside(self) -> Notebook {
@@ -805,6 +920,7 @@ type Keystroke =
   | hint
   | route
   | space
+  | tab
 
 type Keystrokes = List<Keystroke> where it.size <= 40
 
@@ -848,6 +964,10 @@ fn play_along(seed: Int, keystrokes: [Keystroke], size: (Int, Int), keyboard: Ke
       :space => {
         keys = " "
         notes.press_space()
+      }
+      :tab => {
+        keys = "\t"
+        notes.press_tab()
       }
       :another => (keys, new_level) = (keyboard.letter("n"), notes.level)
       :previous => {
@@ -894,7 +1014,7 @@ test "after any keys, the whole screen shows the game as it is" (
 test "so it does after each key, however the terminal sends it" {
   rolls = Direction.all.map(direction => Keystroke.arrow(direction))
   rest: List<Keystroke> = [:undo, :backspace, :restart, :another, :solve, :enter, :choose(:five)]
-  helped: List<Keystroke> = [:previous, :hint, :route, :space, :backspace, :route]
+  helped: List<Keystroke> = [:tab, :previous, :hint, :route, :space, :backspace, :route]
   play_along(0, rolls + rolls + rest + helped, (80, 24), each(Keyboard.all))
 }
 
@@ -943,6 +1063,25 @@ test "so it does while hints, the route and wins are mixed" {
   }
 
   play_along(seed, keystrokes, window_sizes[seed], :xterm)
+}
+
+// Generated lists seldom press Tab before the first move.
+test "so it does from every start, at every level" {
+  level = each(Level.all)
+  at_each_start: List<Keystroke> = [
+    :hint,
+    :tab,
+    :route,
+    :tab,
+    :space,
+    :route,
+    :solve,
+    :tab,
+    :restart,
+  ]
+  in_line: List<Keystroke> = [:tab, :another, :tab, :previous, :solve, :restart]
+  tour = List.filled(level.columns * level.rows, at_each_start).flat_map(keys => keys)
+  play_along(0, [Keystroke.choose(level)] + in_line + tour, (80, 24), :xterm)
 }
 
 test "so it does at each move of the route, at every level" {
