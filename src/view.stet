@@ -50,12 +50,21 @@ pub fn show(edit state: App, window: (Size, Size)) {
 
   handle_keys(edit state)
 
+  // Where the help has wrapped, its second row has room for Tab, and the row on top may not.
+  places = picture_places(state, window)
+  does_tab_work = places is not none and state.game.can_move_start()
+  is_wrapped = does_help_wrap(state, window.0)
+  var help = key_help(state, window.0)
+  if does_tab_work and is_wrapped { help += [Run { text: "  " }] + key_runs([tab_key]) }
+
   header(state)
-  top_help(state)
-  pictures(state.game, picture_places(state, window))
+  top_help(state, window.0, has_tab: does_tab_work and not is_wrapped)
+  pictures(state.game, places)
   ui.styled_text(status(state.game), wraps: false, align: :center)
-  ui.styled_text(key_help(state, window.0), align: :center)
+  ui.styled_text(help, align: :center)
 }
+
+const tab_key = ("Tab", "move start")
 
 // The header, the row of help under it, and the status line.
 const fixed_rows = 3
@@ -65,7 +74,7 @@ fn picture_places(state: App, window: (Size, Size)) -> Layout? {
   (columns, rows) = window
 
   // The help wraps at most once in a window that's wide enough for any pictures.
-  help_rows = if width_of(key_help(state, columns)) <= columns { 1 } else { 2 }
+  help_rows = if does_help_wrap(state, columns) { 2 } else { 1 }
   rows_left = try Size.of(rows - fixed_rows - help_rows)
   pattern = state.game.puzzle.pattern
   layout.fit(pattern.columns, pattern.rows, columns, rows_left)
@@ -230,16 +239,21 @@ fn swatch(paint: Paint) -> Run {
 
 // This row is there even while it's blank, so naming these keys never takes a row from the
 // pictures. In the help at the bottom it would, by making that wrap in a narrow window.
-fn top_help(state: App) {
+fn top_help(state: App, columns: Size, has_tab: Bool) {
   var aids = List<(Str, Str)>()
   if not state.game.is_route_open() {
     if not state.game.is_won() { aids.push(("h", "hint")) }
     aids.push(("s", "par route"))
   }
 
+  if has_tab { aids.push(tab_key) }
   previous = if state.line.is_empty() { List<Run>() } else { key_runs([("p", "previous puzzle")]) }
-  ui.row(height: :fixed(1), padding: (1, 0), () => {
-    ui.styled_text(key_runs(aids), wraps: false)
+
+  // At 54 columns, all four names and the gap before the last leave no room for margins.
+  runs = key_runs(aids)
+  margin = if has_tab and width_of(runs) + width_of(previous) + 4 > columns { 0 } else { 1 }
+  ui.row(height: :fixed(1), padding: (margin, 0), () => {
+    ui.styled_text(runs, wraps: false)
     ui.styled_text(previous, wraps: false, align: :right, width: :fill)
   })
 }
@@ -257,6 +271,10 @@ fn key_help(state: App, columns: Size) -> List<Run> {
   runs = help_runs(state, has_levels: true)
   if state.game.is_won() and width_of(runs) > columns { return help_runs(state, has_levels: false) }
   runs
+}
+
+fn does_help_wrap(state: App, columns: Size) -> Bool {
+  width_of(key_help(state, columns)) > columns
 }
 
 fn width_of(runs: [Run]) -> Int { runs.sum(run => run.text.char_count()) }

@@ -208,6 +208,36 @@ test "opening the route never hides the pictures, and its keys are named whereve
   }
 }
 
+test "Tab is named just while it works, and cuts off no picture and no other key" {
+  var fresh = App(0)
+  fresh.deal_at(each(Level.one, :four, :nine))
+  var moved = copy fresh, watching = copy fresh
+  _ = roll(edit moved)
+  _ = type_keys(edit watching, "s")
+
+  // Pictures first fit somewhere in these ranges, at every level.
+  for columns in 36..=80 {
+    for rows in 10..=24 {
+      screen = type_keys(edit fresh, "", (columns, rows))
+      after_move = type_keys(edit moved, "", (columns, rows))
+      expect has_pictures(screen) == has_pictures(after_move)
+      expect screen.count("Tab") == Int(has_pictures(screen)) and not after_move.contains("Tab")
+      expect not type_keys(edit watching, "", (columns, rows)).contains("Tab")
+      if not has_pictures(screen) { continue }
+
+      expect screen.contains("Tab move start") and screen.contains("h hint  s par route")
+      expect screen.contains("  p previous puzzle") == after_move.contains("  p previous puzzle")
+      expect screen.words().list().join(" ").contains(own_keys)
+      expect status_row(screen, "The face") == status_row(after_move, "to go")
+    }
+  }
+}
+
+fn status_row(screen: Str, words: Str) -> Int {
+  screen.lines().find_where(line => line.contains(words)) else panic("there's no {words}")
+}
+
+const own_keys = "←↑↓→ roll u undo r restart n new 1-9 level q quit"
 const route_keys = "Space forward u back r rewind s my game q quit"
 
 test "a window that's resized looks like one that always had that size" (sizes: List<(u8, u8)>) {
@@ -629,9 +659,9 @@ test "Tab does nothing after a move, and undo and restart return to the tile tha
   var window = five_starts()
   rolled = window.play("\t→")
   expect has_board(window.screen(), ".../.rr/..r", (1, 0), :red)
-  expect window.play("\t") == rolled
+  expect not rolled.contains("Tab") and window.play("\t") == rolled
 
-  _ = window.play("u")
+  expect window.play("u").contains("Tab move start")
   expect window.starts_at((0, 0))
   _ = window.play("\t←↓r")
   expect window.starts_at((2, 0))
@@ -814,6 +844,7 @@ fn expected_top_help(notes: Notebook, has_line: Bool) -> Text {
   var names = List<Text>()
   if notes.route_move is none and notes.tiles_to_go() > 0 { names.push("h hint") }
   if notes.route_move is none { names.push("s par route") }
+  if notes.route_move is none and notes.moves() == 0 { names.push("Tab move start") }
   if has_line { names.push("p previous puzzle") }
   names.join(" ")
 }
@@ -880,7 +911,7 @@ test "the smallest windows have whole pictures and name every key, before a win 
   dealt = Screen(render_after(edit state, "9", size))
   var notes = Notebook(9, state.game.puzzle)
   expect_screen_to_show(dealt, notes)
-  expect dealt.words(1) == "h hint s par route p previous puzzle"
+  expect dealt.words(1) == "h hint s par route Tab move start p previous puzzle"
   expect dealt.words(-1) == "←↑↓→ roll u undo r restart n new 1-9 level q quit"
 
   won = Screen(render_after(edit state, keys_for(notes.dealt.solution), size))
@@ -1103,7 +1134,7 @@ test "after 1,000 moves in the smallest windows, the hints win in par and all is
     notes.press_h()
     hinted = Screen(render_after(edit state, "h", size))
     expect_screen_to_show(hinted, notes)
-    expect hinted.words(1) == "h hint s par route p previous puzzle"
+    expect hinted.words(1) == expected_top_help(notes, has_line: true)
 
     notes.press_s()
     expect_screen_to_show(Screen(render_after(edit state, "s", size)), notes)
