@@ -38,7 +38,7 @@ pub fn App.new(seed: Int) -> App {
 // Deals a fresh puzzle of this level, and puts the one in hand at the front of the line.
 pub fn App.deal_at(edit self, level: Level) {
   claim @level == level and @game.moves.is_empty() and not @game.is_won()
-  claim level.is_met_by(@game.puzzle) and @game.puzzle != old @game.puzzle
+  claim level.is_met_by(@game.puzzle) and not @game.puzzle.is_like(old @game.puzzle)
   claim @game.help == Help {} and @game.aid is :nothing
   claim terminates
 
@@ -56,7 +56,7 @@ pub fn App.advance(edit self) {
   claim if (old @game).is_won() and (old @game).aid is not :route(_) {
     @level.number() == min((old @level).number() + 1, Level.all.size)
       and @level.is_met_by(@game.puzzle)
-      and @game.puzzle != old @game.puzzle
+      and not @game.puzzle.is_like(old @game.puzzle)
       and @game.moves.is_empty()
       and @line == [(old self).in_hand()] + (old @line)[..min((old @line).size, 8)]
   } else {

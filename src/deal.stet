@@ -72,15 +72,18 @@ spec fn are_opposite(a: Spot, b: Spot, symmetry: Symmetry, within: Floor) -> Boo
 
 type Symmetry = left_right | top_bottom | half_turn
 
-// Returns a puzzle of this level, other than the one that it replaces. The first level has only a
-// few hundred, so the same one could otherwise come up twice running.
+// Returns a puzzle of this level, other than the one that it replaces, wherever the cube starts.
+// The first level has only a few hundred, so the same one could otherwise come up twice running.
 pub fn deal(level: Level, replaced: Puzzle?, edit rng: Rng) -> Puzzle {
   claim terminates
   claim level.is_met_by(result)
-  claim result != replaced
+  claim if replaced is some(last) {
+    result.start.floor != last.start.floor or result.pattern != last.pattern
+  }
 
   for _ in 0..patterns_per_deal {
-    if attempt(level, edit rng) is some(found) and found != replaced { return found }
+    found = attempt(level, edit rng) else continue
+    if not (replaced is some(last) and found.is_like(last)) { return found }
   }
 
   panic("this level has no puzzle with its par, so check its row in the table")

@@ -47,6 +47,11 @@ pub fn Puzzle.started_at(self, spot: Spot) -> Puzzle {
     else panic("every bare tile is a start that can win")
 }
 
+// Whether they're the same puzzle, apart from where the cube starts.
+pub fn Puzzle.is_like(self, other: Puzzle) -> Bool {
+  @start.floor == other.start.floor and @pattern == other.pattern
+}
+
 pub fn Puzzle.par(self) -> Size {
   // This very number, which is the one on the screen, can be reached and can't be beaten.
   claim any route: List<Direction> { route.size == result and @start.is_won_by(route, @pattern) }

@@ -281,6 +281,17 @@ test "n never deals the puzzle that it replaces" {
   }
 }
 
+test "nor does it deal that floor and pattern with the cube on another tile" {
+  var state = App(0)
+  for _ in 0..2000 {
+    state.game.move_start()
+    before = state.game.puzzle
+    state.deal_at(:one)
+    after = state.game.puzzle
+    expect (after.start.floor, after.pattern) != (before.start.floor, before.pattern)
+  }
+}
+
 // The header, the pictures and the status line, without the rows that name keys.
 fn puzzle_on(screen: Str) -> Text {
   lines = screen.lines()
