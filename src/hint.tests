@@ -60,11 +60,7 @@ test "a hint agrees with a list of all the par routes" (
   }
 }
 
-test "doing as each hint says wins in par, at every level" (seed: Int, walk: List<Direction>) {
-  var played = Game(dealt_at(each(Level.all), seed))
-  for direction in walk { played.roll(direction) }
-  if played.is_won() { played.undo() }
-
+fn expect_hints_to_win_in_par(edit played: Game) {
   if after(played.puzzle, played.moves) is :undo(count) {
     for _ in 0..count { played.undo() }
   }
@@ -76,4 +72,21 @@ test "doing as each hint says wins in par, at every level" (seed: Int, walk: Lis
   }
 
   expect played.is_won() and played.moves.size == played.puzzle.par()
+}
+
+test "doing as each hint says wins in par, at every level" (seed: Int, walk: List<Direction>) {
+  var played = Game(dealt_at(each(Level.all), seed))
+  for direction in walk { played.roll(direction) }
+  if played.is_won() { played.undo() }
+  expect_hints_to_win_in_par(edit played)
+}
+
+test "so it does from the start with the highest par in 15,000 deals" {
+  set_time_limit(120s)
+  start = board_of(".rb./by../ybb./.r..", 0, 3)
+  var played =
+    Game(Puzzle.solved_within(start, floor_of("..../..../ybby/brrb"), 22) else panic("no solution"))
+  expect played.puzzle.par() == 22
+  played.roll(each(:north, :east))
+  expect_hints_to_win_in_par(edit played)
 }

@@ -14,6 +14,7 @@ import /src/layout
 import /src/search
 
 const puzzles = 50
+const toured_puzzles = 10
 const columns = 80
 const rows = 24
 
@@ -51,8 +52,8 @@ fn read_floor(cells: [List<Char>], grid: Grid, level: Level) -> Floor {
   seen
 }
 
-// Reads a fresh puzzle off the screen, and solves it in the par that the screen gives.
-fn solve(terminal: net.Conn, edit screen: tui.Pane, level: Level) {
+// Reads the start and the pattern of a fresh puzzle.
+fn read_puzzle(screen: tui.Pane, level: Level) -> (Board, Floor) {
   text = screen.frame(0).text()
   cells = text.lines()[rows_above..].map(line => line.pad_end(columns).char_list())
   places = layout.fit(level.columns, level.rows, columns, rows - rows_above - rows_below)
@@ -66,9 +67,14 @@ fn solve(terminal: net.Conn, edit screen: tui.Pane, level: Level) {
 
   [spot] = under_cube else panic("there isn't one cube in {text}")
 
-  start = Board { floor: tiled, cube: Cube {}, spot }
-  route = search.shortest_route(start, read_floor(cells, places.pattern, level), level.max_par)
-    else panic("there's no way to solve {text}")
+  (Board { floor: tiled, cube: Cube {}, spot }, read_floor(cells, places.pattern, level))
+}
+
+// Solves the puzzle on the screen in the par that the screen gives.
+fn solve(terminal: net.Conn, edit screen: tui.Pane, level: Level, max_par: Size) {
+  (start, pattern) = read_puzzle(screen, level)
+  route = search.shortest_route(start, pattern, max_par)
+    else panic("there's no way to solve {screen.frame(0).text()}")
   wait_for(terminal, edit screen, "Level {level.number()}   Moves 0   Par {route.size}")
   for direction in route { terminal.add(arrow(direction).bytes) }
   wait_for(terminal, edit screen, "Perfect!")
@@ -116,6 +122,33 @@ fn follow_hints(terminal: net.Conn, edit screen: tui.Pane) {
   if waiting / hints > max_average_wait { panic("a hint took {waiting / hints} on average") }
 }
 
+// Takes the cube around all the bare tiles of some level 9 puzzles, and wins from the last.
+fn try_every_start(terminal: net.Conn, edit screen: tui.Pane) {
+  var tabs = 0, waiting = 0s
+  for _ in 0..toured_puzzles {
+    play_keys(terminal, edit screen, "9")
+    (dealt, pattern) = read_puzzle(screen, :nine)
+    bare = dealt.floor.spots().filter(spot => dealt.floor.paint_at(spot) is none)
+    first = bare.find(dealt.spot) else panic("the cube is on a painted tile")
+    for step in 1..bare.size {
+      asked = Clock.monotonic()
+      play_keys(terminal, edit screen, "\t")
+      waiting += Clock.monotonic() - asked
+      tabs += 1
+
+      expected = Board { ..dealt, spot: bare[(first + step) % bare.size] }
+      if read_puzzle(screen, :nine) != (expected, pattern) {
+        panic("Tab went wrong in {screen.frame(0).text()}")
+      }
+    }
+
+    // The dealt start is at most six tiles away, and each costs at most two moves.
+    solve(terminal, edit screen, :nine, Level.nine.max_par + 12)
+  }
+
+  if waiting / tabs > max_average_wait { panic("Tab took {waiting / tabs} on average") }
+}
+
 fn main() {
   program = settings.program("PROGRAM") else panic("PROGRAM isn't set")
   options = exec.Start {
@@ -138,7 +171,7 @@ fn main() {
     wait_for(terminal, edit screen, "The face that lands")
     dealing += Clock.monotonic() - asked
 
-    solve(terminal, edit screen, level)
+    solve(terminal, edit screen, level, level.max_par)
     terminal.add("\r".bytes)
     level = level.next()
   }
@@ -153,6 +186,7 @@ fn main() {
 
   terminal.add("9".bytes)
   follow_hints(terminal, edit screen)
+  try_every_start(terminal, edit screen)
 
   terminal.add("q".bytes)
 
