@@ -20,6 +20,11 @@ pub fn Spot.toward(self, direction: Direction) -> Spot {
   Spot { column: @column + direction.columns, row: @row + direction.rows }
 }
 
+// How many rolls it takes to get there.
+pub fn Spot.steps_to(self, other: Spot) -> Int {
+  (other.column - @column).abs() + (other.row - @row).abs()
+}
+
 // The tiles are in an array, so that the search can copy a floor without allocating. A floor that's
 // smaller than the array leaves the rest of it unused.
 pub type Floor { pub readonly columns: Side, pub readonly rows: Side, tiles: [Paint?; max_tiles] }

@@ -28,6 +28,13 @@ pub type Game {
     not @puzzle.start.is_won_by(@moves[..done], @puzzle.pattern)
   }
 
+  // The puzzle keeps its paint for good, and its start for as long as a move stands.
+  claim every method {
+    @puzzle.start.floor == (old @puzzle).start.floor
+      and @puzzle.pattern == (old @puzzle).pattern
+      and ((old @moves).is_empty() or @puzzle == old @puzzle)
+  }
+
   // A hint that's showing is never out of date.
   claim if @aid is :hint(advice) {
     advice.is_right(@puzzle, @moves) and @board.floor != @puzzle.pattern

@@ -1,4 +1,4 @@
-// What to do next to win in par. A par route is any route that wins the dealt puzzle in par.
+// What to do next to win in par. A par route is any route that wins in par from the puzzle's start.
 import ./board { Board }
 import ./cube { Direction }
 import ./puzzle { Puzzle }

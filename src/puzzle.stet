@@ -41,10 +41,29 @@ pub fn Puzzle.started_at(self, spot: Spot) -> Puzzle {
 
   claim result.start == Board { ..@start, spot } and result.pattern == @pattern
 
-  // The cube could roll back to the old start and leave every paint in place, at two moves a tile.
-  tiles_away = (spot.column - @start.spot.column).abs() + (spot.row - @start.spot.row).abs()
-  Puzzle.solved_within(Board { ..@start, spot }, @pattern, @par() + 2 * tiles_away)
+  claim terminates
+
+  Puzzle.solved_within(Board { ..@start, spot }, @pattern, @max_par_from(spot))
     else panic("every bare tile is a start that can win")
+}
+
+// The cube could roll back to the old start and leave every paint in place, at two moves a tile.
+fn Puzzle.max_par_from(self, spot: Spot) -> Size { @par() + 2 * spot.steps_to(@start.spot) }
+
+// A puzzle can be solved from each of its bare tiles, so the search above always finds a par.
+pub proof fn can_win_from(dealt: Puzzle, spot: Spot) {
+  require dealt.start.floor.has(spot) and dealt.start.floor.paint_at(spot) is none
+  require dealt.par() <= Size.max_items() - 12  // Or the route wouldn't fit in a list.
+
+  spec start = Board { ..dealt.start, spot }
+  claim if Puzzle.solved_within(start, dealt.pattern, dealt.max_par_from(spot)) returns found {
+    found is not none
+  }
+
+  walk = board.tidy_walk(dealt.start.floor, spot, dealt.start.spot, false)
+  board.tidy_walk_leaves_paint(dealt.start.floor, spot, dealt.start.spot, false)
+  board.in_two_legs(start, walk, dealt.solution)
+  prove start.is_won_by(walk + dealt.solution, dealt.pattern)
 }
 
 // Whether they're the same puzzle, apart from where the cube starts.
