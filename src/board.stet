@@ -115,9 +115,7 @@ pub proof fn tidy_walk_leaves_paint(tiled: Floor, from: Spot, to: Spot, has_lift
     and start.after(tidy_walk(tiled, from, to, has_lifted)) == standing(tiled, to, false)
   claim tidy_walk(tiled, from, to, has_lifted).size <= 2 * from.steps_to(to) + one_if(has_lifted)
 
-  if from == to {
-    floor.floors_that_look_alike_are_equal(tiled, tiled.painted(to, none))
-  } else if standing(tiled, from, has_lifted) is some(start) {
+  if from != to and standing(tiled, from, has_lifted) is some(start) {
     on = heading(from, to)
     one_stride(tiled, from, on, has_lifted)
     tidy_walk_leaves_paint(tiled, from.toward(on), to, not has_lifted)

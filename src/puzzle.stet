@@ -63,6 +63,8 @@ pub proof fn can_win_from(dealt: Puzzle, spot: Spot) {
   walk = board.tidy_walk(dealt.start.floor, spot, dealt.start.spot, false)
   board.tidy_walk_leaves_paint(dealt.start.floor, spot, dealt.start.spot, false)
   board.in_two_legs(start, walk, dealt.solution)
+
+  // Walking back to the old start, and then playing its solution, wins.
   prove start.is_won_by(walk + dealt.solution, dealt.pattern)
 }
 

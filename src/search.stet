@@ -31,7 +31,6 @@ pub fn shortest_route(start: Board, pattern: Floor, max_moves: Size) -> List<Dir
   while budget <= max_moves {
     // Every smaller budget has failed, so the first route that's found is a shortest one.
     invariant needs_at_least(start, pattern, budget)
-    invariant search.pattern == pattern
 
     if search.explore(start, budget) is some(route) { return route }
     budget += 1
@@ -113,7 +112,6 @@ fn Search.explore(edit self, start: Board, budget: Int) -> List<Direction>? {
   if is_remembered and @dead_ends.get(start) is some(failed) and failed >= budget { return none }
 
   for at, direction in arrow_order {
-    invariant @pattern == old @pattern
     invariant every tried in arrow_order[..at] {
       if start.rolled(tried) is some(next) { needs_at_least(next, @pattern, budget) }
     }
