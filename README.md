@@ -43,27 +43,47 @@ The paints are ▲ red, ≈ blue and ● yellow, so the game plays as well witho
 The levels go from one color on a 3×3 floor with a par of 4, to three colors on a 4×4 floor with a par of 13 or 14. From another start, par may be lower or higher.
 
 ## What's proved
-- The faces turn as a rigid cube's do in space (src/cube.stet).
-- A roll is refused only at the floor's edge, or once you've won. It swaps the paint of the landing face and its tile, and changes no other paint. No paint is made or lost (src/board.stet, src/game.stet).
-- Every puzzle that's dealt can be solved in par, can't be solved in fewer moves by any route, and isn't solved already (src/search.stet, src/puzzle.stet).
-- As dealt, it has its level's size and a par in its level's range, and it differs in its floor or its pattern from the puzzle that it replaces. The pattern is symmetric, the floor has just the pattern's paints, and the cube starts clean on a bare tile (src/deal.stet).
-- A deal can't run forever. It ends with a puzzle or with a panic, and the proof doesn't say which, or how soon.
-- The step that Tab takes sets the cube on the next bare tile in reading order, and makes that the start. It does nothing while a move stands or the route is open. It changes no paint, no move and no count of help, and a hint goes just when the cube changes tile. The cube always starts clean on a bare tile (src/floor.stet, src/game.stet, src/puzzle.stet).
-- A puzzle can be solved from every bare tile, and its par is the true fewest moves from the one that you choose. The search for that par always ends, and never comes back empty (src/puzzle.stet, src/board.stet). That it ends without a panic is only tested.
-- The board is always what the counted moves make of the puzzle, and it's won exactly when the floor is the pattern. Undo takes back just the last move, and restart all of them. Rolling, undoing and restarting never panic (src/game.stet).
-- Play starts at level 1. The step that Enter takes does nothing until the floor is finished, or while the route is open. Otherwise it goes on to the next level, or to another puzzle of the last (src/app.stet).
-- The line starts empty, and never has more than nine puzzles. A deal puts the puzzle in hand at its front, and loses only the one at the back of a full line (src/app.stet).
-- The step that p takes brings back the puzzle at the front, exactly as it was left, with its level, its moves, its help and its true par, but with no hint showing and the route closed. It puts the one in hand at the back. It never loses, repeats or changes a puzzle, and never panics (src/app.stet).
-- A hint names the first of ← ↑ ↓ → that keeps to a par route, with the moves to go, or else the fewest undos that get back on one. Doing as each hint says takes at most one round of undos, and finishes the floor exactly at par (src/hint.stet). That the search for a hint ends without a panic is only tested, as is the hint's wording.
-- A hint that's showing is right for the moves as they stand, and goes when a move is made or taken back (src/game.stet).
-- The route wins in par, and is the one that following the hints from the start gives. The board that's chosen for the pictures is that route's at its move while it's open, and your own otherwise (src/hint.stet, src/game.stet).
-- Asking for a hint, and opening, stepping through or closing the route, never change your floor, your cube or your moves (src/game.stet).
-- Each hint is counted once, and the route counts from the first step forward. Rolling, undoing and restarting keep the count, and a newly dealt puzzle has no help. A win is judged by all the help before it, and by none after (src/game.stet, src/app.stet).
-- The screen's code rolls, undoes, restarts, moves the start, gives a hint or steps the route forward only after it has found places for the pictures (src/view.stet). That it looks for them in the real window, for the puzzle in hand, and finds them just when the pictures show, is only tested.
-- The message for a win begins with "Perfect!" exactly when no route is shorter and there was no help before the win (src/view.stet). The rest of its words, and that it reaches the screen, are only tested.
-- In a window of any size, the places chosen for the three pictures are inside it and don't overlap (src/layout.stet). That places are found, and that the drawing keeps to them, is only tested.
+The proofs are about the game's rules, and three gaps apply to them all:
+- A key's name below stands for its action. That the key sets off that action is only tested.
+- What's drawn on the screen is only tested, including the par, the moves and a hint's words.
+- A rule holds when its action finishes. Rolling, undo, restart and p are proved never to panic (stop on an internal error). For the other actions, that's only tested, and so is all speed.
 
-The proofs stop at the state of play. None says which key does what, or what's drawn.
+The cube (src/cube.stet, src/board.stet, src/game.stet):
+- The faces turn as a real cube's do.
+- A roll swaps the paint of the landing face and its tile, and changes no other paint. No paint is made or lost.
+- A roll is refused only at the floor's edge, or once you've won.
+- The floor and the cube are always what your counted moves have made of the puzzle. Undo takes back just the last move, and restart all of them.
+- You win exactly when the floor matches the pattern.
+
+Puzzles and par (src/search.stet, src/puzzle.stet, src/deal.stet, src/app.stet):
+- Every puzzle can be solved in par, can't be solved in fewer moves, and isn't solved already. The cube starts clean on a bare tile.
+- A newly dealt puzzle has its level's size and a par in its level's range. Its pattern is symmetric, and its floor has just the pattern's paints.
+- A deal never gives both the floor and the pattern that it replaces.
+- A deal can't run forever. That it finds a puzzle before it gives up is only tested.
+- Play starts at level 1. Enter works only on a finished floor with the route closed. It deals the next level, or level 9 again.
+
+Choosing the start (src/floor.stet, src/puzzle.stet, src/game.stet):
+- Tab sets the cube on the next bare tile in reading order, and makes that the start. It does nothing while Moves is above 0 or the route is open.
+- Tab changes no paint, and counts as neither a move nor help.
+- A puzzle can be solved from every bare tile, and par is the true fewest moves from the one that you choose. The search for that par can't run forever.
+
+The line (src/app.stet):
+- The line starts empty, and never has more than nine puzzles. A deal puts the puzzle in hand at its front, and loses only the one at the back of a full line.
+- p brings back the puzzle at the front as you left it, with its level, start, par, moves and help, but with no hint showing and the route closed.
+- p puts the puzzle in hand at the back. It never loses, repeats or changes a puzzle.
+
+Hints and the route (src/hint.stet, src/game.stet, src/view.stet):
+- A hint names the first of ← ↑ ↓ → that keeps to a par route, with the moves to go. If you've left every par route, it gives the fewest undos that get back on one. That the search for a hint ends is only tested.
+- Doing as each hint says wins in exactly par, and only the first hint can be to undo.
+- A hint is never out of date. It goes when a move is made or taken back, or when Tab takes the cube to another tile.
+- The route wins in par, and is the one that following the hints from the start gives. Each step of it has the floor and the cube that its moves so far would leave.
+- Hints and the route never change your own floor, cube or moves.
+- Each hint is counted once, and the route counts from the first step forward. A newly dealt puzzle has no help, and rolling, undo and restart keep the count.
+- A win is judged by all the help before it, and by none after. Its message begins with "Perfect!" exactly when you won in par with no help.
+
+The window (src/layout.stet, src/view.stet):
+- The three pictures are given places that don't overlap, inside the space that's left for them. Working out that space from the window, the header and the help is only tested.
+- You can't roll, undo, restart, move the start, get a hint or step the route forward unless places have been found for the pictures. That they're found just when your puzzle shows in the window is only tested.
 
 ## What's only tested
 - That a deal finds a puzzle, with its level's number of colors. It gives up after 60 patterns, and the tests expect at least a third of each level's patterns to give a puzzle. So a level whose par is out of reach fails the tests.
