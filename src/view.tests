@@ -358,6 +358,76 @@ test "the puzzle that p has just put at the back of a full line is the one that 
   for level in "8765432118".chars { expect type_keys(edit state, "p").contains("Level {level}") }
 }
 
+fn win(edit state: App) -> Text { roll(edit state, state.game.puzzle.par()) }
+
+test "a game that p has put at the back of a full line outlasts my finished puzzles" {
+  var state = App(0), wins = List<Text>()
+  for _ in 1..=9 {
+    wins.push(puzzle_on(win(edit state)))
+    _ = type_keys(edit state, "\r")
+  }
+
+  unfinished = puzzle_on(roll(edit state, 3))
+  expect unfinished.contains("Level 9   Moves 3")
+
+  _ = type_keys(edit state, "p\r")
+  for won in reverse wins[1..] { expect puzzle_after(edit state, "p") == won }
+  expect puzzle_after(edit state, "p") == unfinished
+}
+
+// Presses p this many times, and returns the level and the moves in each header, as in "9:0 2:1".
+fn tour_line(edit state: App, presses: Size) -> Text {
+  var seen = List<Text>()
+  for _ in 0..presses {
+    screen = type_keys(edit state, "p")
+    [_, _, _, "Level", level, "Moves", moves, ..] = screen.words().list() else panic("no header")
+    seen.push("{level}:{moves}")
+  }
+
+  seen.join(" ")
+}
+
+test "it outlasts the puzzles that I haven't touched, too" {
+  var state = App(0)
+  _ = type_keys(edit state, "1111111119")
+  _ = roll(edit state, 5)
+  _ = type_keys(edit state, "pn")
+  expect tour_line(edit state, 9) == "1:0 1:0 1:0 1:0 1:0 1:0 1:0 1:0 9:5"
+}
+
+test "a full line drops the last puzzle that isn't in progress, which takes a move and no win" {
+  var state = App(0)
+  route = state.game.puzzle.solution
+  (move, solution) = (keys_for(route[..1]), keys_for(route))
+  (keys, last_two) = each(
+    (move, "2:1 1:1"),
+    (solution + "u", "2:1 1:3"),
+    (move + "s    ", "2:1 1:1"),  // The route's floor is finished, but mine isn't.
+    (solution, "3:0 2:1"),
+    (solution + "s ", "3:0 2:1"),
+    (move + "u", "3:0 2:1"),
+    (move + "r", "3:0 2:1"),
+    (Text("\th"), "3:0 2:1"),
+    (Text("s "), "3:0 2:1"),
+  )
+
+  _ = type_keys(edit state, keys + "2")
+  _ = roll(edit state)
+  _ = type_keys(edit state, "345678995")
+  expect tour_line(edit state, 10) == "9:0 9:0 8:0 7:0 6:0 5:0 4:0 {last_two} 5:0"
+}
+
+test "if all nine are in progress, it drops the one at the back, even for an untouched puzzle" {
+  var state = App(0)
+  for level in "234567899".chars {
+    _ = roll(edit state)
+    _ = type_keys(edit state, "{level}")
+  }
+
+  _ = type_keys(edit state, "5")
+  expect tour_line(edit state, 10) == "9:0 9:1 8:1 7:1 6:1 5:1 4:1 3:1 2:1 5:0"
+}
+
 // A window that stays open from one key to the next, as a real one does.
 type Window { state: App, session: ui.Session, size: (Int, Int) }
 
