@@ -18,12 +18,38 @@ pub type App {
   claim @line.size <= 9
   claim every kept in @line { kept.game.aid is :nothing }
 
+  // A game in progress leaves the line only to be taken in hand, unless the line has nine of them.
+  claim every method except [bring_back] {
+    every kept in old @line {
+      if kept.game.is_in_progress() and not @line.has(kept) {
+        (old @line).size == 9 and are_all_in_progress(old @line)
+      }
+    }
+  }
+
 // The player's own game, apart from any hint or route that's showing.
 spec fn App.in_hand(self) -> SetAside { SetAside { game: @game.without_aid(), level: @level } }
 
 // How many of the player's puzzles, in hand or in the line, are just like this one.
 spec fn App.copies_of(self, wanted: SetAside) -> Int {
   ([@in_hand()] + @line).count(kept => kept == wanted)
+}
+
+spec fn are_all_in_progress(line: [SetAside]) -> Bool {
+  every kept in line { kept.game.is_in_progress() }
+}
+
+// Whether the puzzle that was in hand is now at the front of the line, with the others in their
+// order behind it. A full line loses the last that isn't in progress, or else the one at its back.
+spec fn App.has_set_aside(self, before: App) -> Bool {
+  (front, others) = (before.in_hand(), before.line)
+  if others.size < 9 { return @line == [front] + others }
+  if are_all_in_progress(others) { return @line == [front] + others[..8] }
+  any at in 0..others.size {
+    not others[at].game.is_in_progress()
+      and are_all_in_progress(others[at + 1..])
+      and @line == [front] + others[..at] + others[at + 1..]
+  }
 }
 
 pub fn App.new(seed: Int) -> App {
@@ -40,10 +66,8 @@ pub fn App.deal_at(edit self, level: Level) {
   claim @level == level and @game.moves.is_empty() and not @game.is_won()
   claim level.is_met_by(@game.puzzle) and not @game.puzzle.is_like(old @game.puzzle)
   claim @game.help == Help {} and @game.aid is :nothing
+  claim @has_set_aside(old self)
   claim terminates
-
-  // Only the puzzle at the back of a full line is lost.
-  claim @line == [(old self).in_hand()] + (old @line)[..min((old @line).size, 8)]
 
   dealt = Game(deal.deal(level, @game.puzzle, edit @rng))
   replaced = @exchange(dealt, level)
@@ -58,7 +82,7 @@ pub fn App.advance(edit self) {
       and @level.is_met_by(@game.puzzle)
       and not @game.puzzle.is_like(old @game.puzzle)
       and @game.moves.is_empty()
-      and @line == [(old self).in_hand()] + (old @line)[..min((old @line).size, 8)]
+      and @has_set_aside(old self)
   } else {
     @level == old @level and @game == old @game and @line == old @line
   }

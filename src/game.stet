@@ -76,6 +76,13 @@ pub fn Game.is_won(self) -> Bool {
   @board.floor == @puzzle.pattern
 }
 
+pub fn Game.is_in_progress(self) -> Bool {
+  // Only the player's own moves and floor count, and not the route, the help or the start.
+  claim result == (@moves.size > 0 and not @puzzle.start.is_won_by(@moves, @puzzle.pattern))
+
+  not @moves.is_empty() and not @is_won()
+}
+
 // Does nothing at the floor's edge, or once the puzzle is won, so that a stray key can't spoil it.
 pub fn Game.roll(edit self, direction: Direction) {
   claim never panics

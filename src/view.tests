@@ -1036,9 +1036,18 @@ type Keystroke =
 
 type Keystrokes = List<Keystroke> where it.size <= 40
 
+// The first of these ten has just been set aside, so it stays.
+fn place_to_drop(line: [Notebook]) -> Int {
+  for at in reverse 1..10 {
+    if line[at].moves() == 0 or line[at].tiles_to_go() == 0 { return at }
+  }
+
+  9
+}
+
 // Presses each key in the game and follows it on paper, and compares the whole screen after each.
 fn play_along(seed: Int, keystrokes: [Keystroke], size: (Int, Int), keyboard: Keyboard) {
-  var state = App(seed), notes = Notebook(1, state.game.puzzle), line = Deque<Notebook>()
+  var state = App(seed), notes = Notebook(1, state.game.puzzle), line = List<Notebook>()
   for keystroke in keystrokes {
     var keys = "", new_level: Int? = none
     match keystroke {
@@ -1084,10 +1093,8 @@ fn play_along(seed: Int, keystrokes: [Keystroke], size: (Int, Int), keyboard: Ke
       :another => (keys, new_level) = (keyboard.letter("n"), notes.level)
       :previous => {
         keys = keyboard.letter("p")
-        if line.pop_front() is some(front) {
-          line.push_back(notes.set_aside())
-          notes = front
-        }
+        line.push(notes.set_aside())
+        notes = line.remove(0)
       }
       :choose(level) => (keys, new_level) = ("{Int(level) + 1}", Int(level) + 1)
       :enter => {
@@ -1101,8 +1108,8 @@ fn play_along(seed: Int, keystrokes: [Keystroke], size: (Int, Int), keyboard: Ke
     frame = render_after(edit state, keys, size)
     if new_level is some(number) {
       expect state.game.puzzle != notes.dealt
-      line.push_front(notes.set_aside())
-      if line.size == 10 { _ = line.pop_back() }
+      line.insert(0, notes.set_aside())
+      if line.size == 10 { line.remove(place_to_drop(line)) }
       notes = Notebook(number, state.game.puzzle)
     }
 
