@@ -12,7 +12,7 @@ None.
 6. In my own game, undo takes back exactly my last move, and restart gives me the floor as it was dealt, with the cube on the puzzle's start.
 7. The screen shows the floor, the pattern and all six faces as they really are, in my own game or at the open route's move, and I can tell the paints apart without color.
 8. A puzzle that I bring back is exactly as I left it, with no hint showing and the route closed, and its par is still the true fewest moves.
-9. p never loses, repeats or changes a puzzle in the line, and a deal loses only the one at the back of a full line.
+9. p never loses, repeats or changes a puzzle in the line. A deal drops at most one puzzle, only from a full line, and one in progress only if all nine in the line were.
 10. No move is made or taken back while the window is too small to show the puzzle.
 11. Doing as each hint says, from any unfinished position, always wins in exactly par, and never takes back a move that I could have kept.
 12. Asking for a hint or watching the route never changes my floor, my cube or my moves.
@@ -29,7 +29,8 @@ None.
 - A bump against the edge isn't a move. An undone move comes off the count, with no penalty.
 - The arrows do nothing on a finished floor, but undo and restart still work, for another try at par.
 - Dealing never gives the floor and pattern that it replaces, wherever the cube starts, as that's the same puzzle but for a few Tabs. It may by chance give one that's like a puzzle in the line, and then both are kept.
-- A deal asks for no confirmation, and undo stays within one puzzle. Each deal puts the puzzle in hand, played or not, at the front of a line of up to nine. If that makes ten, the one at the back is dropped.
+- A deal asks for no confirmation, and undo stays within one puzzle. Each deal puts the puzzle in hand, played or not, at the front of a line of up to nine. If that makes ten, one of the other nine is dropped: the one nearest the back that isn't in progress, or the one at the back if they all are. The rest keep their order.
+- A puzzle is in progress when my own Moves is above 0 and my floor isn't finished. Help or a chosen start doesn't make it so.
 - p brings back the puzzle at the front of the line, with its level and its moves, and puts the one in hand at the back. With an empty line it does nothing. n and Enter go by the level of the puzzle in hand.
 - A par route is any route that wins in par from the puzzle's start. If my moves begin one, h names the first of ← ↑ ↓ → that keeps to one, and the moves to go. Otherwise it gives the fewest undos that get back on one, even if the board looks as it did earlier. It takes no wait, however many moves I've made.
 - A hint stays until a move is made or taken back, Tab takes the cube to another tile, the puzzle leaves my hand, or I open the route. So a bump leaves it, and so do undo and restart with no move to take back, and p with an empty line.

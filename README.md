@@ -26,7 +26,9 @@ Each arrow key tips the cube onto the next tile, and the face that lands swaps p
 
 Tab goes through the bare tiles in reading order, and changes no paint. The tile that you choose is that puzzle's start from then on, and par, the hints and the route are worked out from it. Any help that you've had with the puzzle still counts.
 
-Each deal sets the puzzle in hand aside, at the front of a line of up to nine, and a full line drops the one at its back. p brings back the one at the front and puts the one in hand at the back, so pressing it again and again visits them all. The line lasts until you quit.
+Each deal sets the puzzle in hand aside, at the front of a line of up to nine. If the line was full, it drops the puzzle nearest its back that isn't in progress. A puzzle is in progress when your Moves is above 0 and your floor isn't finished, whatever help you've had or start you've chosen. If all nine are in progress, the one at the back is dropped, and that game is lost.
+
+p brings back the puzzle at the front of the line and puts the one in hand at the back, so pressing it again and again visits them all. The line lasts until you quit.
 
 A par route is any route that wins in par. If your moves begin one, h names the next roll, and otherwise it says how many moves to undo. s shows a whole par route from the start and leaves your own game alone: Space steps forward, u or Backspace steps back, and r returns to move 0. A win says what help you had with that puzzle, and is "Perfect!" only with none. The route counts as help once you step forward.
 
@@ -68,7 +70,8 @@ Choosing the start (src/floor.stet, src/puzzle.stet, src/game.stet):
 - A puzzle can be solved from every bare tile, and par is the true fewest moves from the one that you choose. The search for that par can't run forever.
 
 The line (src/app.stet):
-- The line starts empty, and never has more than nine puzzles. A deal puts the puzzle in hand at its front, and loses only the one at the back of a full line.
+- The line starts empty, and never has more than nine puzzles. A deal puts the puzzle in hand at its front, and the rest keep their order.
+- A deal drops a puzzle only from a full line, and then just one: the one nearest the back that isn't in progress, or the one at the back if all nine are.
 - p brings back the puzzle at the front as you left it, with its level, start, par, moves and help, but with no hint showing and the route closed.
 - p puts the puzzle in hand at the back. It never loses, repeats or changes a puzzle.
 

@@ -71,8 +71,12 @@ pub fn App.deal_at(edit self, level: Level) {
 
   dealt = Game(deal.deal(level, @game.puzzle, edit @rng))
   replaced = @exchange(dealt, level)
+  if @line.size == max_line_size {
+    last_idle = @line.find_last_where(kept => not kept.game.is_in_progress())
+    @line.remove(last_idle else (@line.size - 1))
+  }
+
   @line.insert(0, replaced)
-  @line.truncate(max_line_size)
 }
 
 // Goes on to the next level, but only from a finished floor that the route isn't covering.

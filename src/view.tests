@@ -344,7 +344,7 @@ test "a finished puzzle comes back finished, and Enter goes on from its level" {
   expect type_keys(edit state, "\r").contains("Level 2   Moves 0")
 }
 
-test "the line holds nine puzzles, and a tenth drops the one at the back" {
+test "the line holds nine untouched puzzles, and a tenth drops the one at the back" {
   (more_deals, levels) = each((7, "3333333913"), (8, "3333333393"))
   var state = App(0)
   last_dealt = type_keys(edit state, "93" + "n".repeat(more_deals))
@@ -352,7 +352,7 @@ test "the line holds nine puzzles, and a tenth drops the one at the back" {
   expect type_keys(edit state, "") == last_dealt
 }
 
-test "the puzzle that p has just put at the back of a full line is the one that a deal drops" {
+test "a deal drops an untouched puzzle that p has just put at the back of a full line" {
   var state = App(0)
   expect type_keys(edit state, "n23456789pn").contains("Level 8")
   for level in "8765432118".chars { expect type_keys(edit state, "p").contains("Level {level}") }
