@@ -292,6 +292,24 @@ test "nor does it deal that floor and pattern with the cube on another tile" {
   }
 }
 
+fn painted_tiles(dealt: Puzzle) -> List<List<Spot>> {
+  [dealt.start.floor, dealt.pattern].map(tiled => {
+    tiled.spots().filter(spot => tiled.paint_at(spot) is not none)
+  })
+}
+
+// Level 1 has one paint, so two puzzles with the same tiles painted can differ only in its color.
+test "nor does it deal that floor and pattern in another paint" {
+  var state = App(0), repeats = 0
+  for _ in 0..3000 {
+    before = painted_tiles(state.game.puzzle)
+    state.deal_at(:one)
+    if painted_tiles(state.game.puzzle) == before { repeats += 1 }
+  }
+
+  expect repeats == 0
+}
+
 // The header, the pictures and the status line, without the rows that name keys.
 fn puzzle_on(screen: Str) -> Text {
   lines = screen.lines()
