@@ -2,7 +2,7 @@
 // fair: this module only proposes floors, and the search accepts one and sets its par.
 import random { Rng }
 import ./board { Board }
-import ./cube { Cube, Direction, Paint }
+import ./cube { Cube, Direction, Paint, Renaming }
 import ./floor { Floor, Side, Spot }
 import ./puzzle { Puzzle }
 
@@ -72,13 +72,16 @@ spec fn are_opposite(a: Spot, b: Spot, symmetry: Symmetry, within: Floor) -> Boo
 
 type Symmetry = left_right | top_bottom | half_turn
 
-// Returns a puzzle of this level, other than the one that it replaces, wherever the cube starts.
-// The first level has only a few hundred, so the same one could otherwise come up twice running.
+// Returns a puzzle of this level, other than the one that it replaces, in any paints and wherever
+// the cube starts. The first level has only a few dozen, so one could otherwise come up twice
+// running.
 pub fn deal(level: Level, replaced: Puzzle?, edit rng: Rng) -> Puzzle {
   claim terminates
   claim level.is_met_by(result)
   claim if replaced is some(last) {
-    result.start.floor != last.start.floor or result.pattern != last.pattern
+    every renaming: Renaming {
+      result.start.floor != last.start.floor.renamed(renaming) or result.pattern != last.pattern.renamed(renaming)
+    }
   }
 
   for _ in 0..patterns_per_deal {

@@ -1,5 +1,6 @@
 // A small tiled floor. The pattern that a player has to match is a Floor too.
-import ./cube { Direction, Paint, one_if }
+import arrays
+import ./cube { Direction, Paint, Renaming, one_if }
 
 const max_side = 4
 const max_tiles = max_side * max_side
@@ -118,6 +119,18 @@ pub fn Floor.painted(self, spot: Spot, paint: Paint?) -> Floor {
   var tiles = @tiles
   tiles[spot.row * max_side + spot.column] = paint
   Floor { ..self, tiles }
+}
+
+// Returns this floor with its paints renamed. Bare tiles stay bare.
+pub fn Floor.renamed(self, renaming: Renaming) -> Floor {
+  claim (result.columns, result.rows) == (@columns, @rows)
+  claim every spot: Spot {
+    if @has(spot) {
+      result.paint_at(spot) == @paint_at(spot).map(paint => renaming.apply(paint))
+    }
+  }
+
+  Floor { ..self, tiles: arrays.map(@tiles, tile => tile.map(paint => renaming.apply(paint))) }
 }
 
 // A win compares whole floors, so nothing that the player can't see may keep two of them apart.

@@ -1,7 +1,7 @@
 // A puzzle with its par. The fields are read-only, so the only way to get one is through the
 // search.
 import ./board { Board }
-import ./cube { Direction }
+import ./cube { Direction, Renaming }
 import ./floor { Floor, Spot }
 import ./search
 
@@ -68,8 +68,13 @@ pub proof fn can_win_from(dealt: Puzzle, spot: Spot) {
   prove start.is_won_by(walk + dealt.solution, dealt.pattern)
 }
 
-// Whether they're the same puzzle, apart from where the cube starts.
+// Whether they're the same puzzle, apart from where the cube starts and which paint is which.
 pub fn Puzzle.is_like(self, other: Puzzle) -> Bool {
+  claim result == any renaming: Renaming {
+    @start.floor == other.start.floor.renamed(renaming)
+      and @pattern == other.pattern.renamed(renaming)
+  }
+
   @start.floor == other.start.floor and @pattern == other.pattern
 }
 
