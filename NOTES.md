@@ -19,6 +19,7 @@ None.
 13. I'm told "Perfect!" exactly when I win in par with no help on that puzzle before the win.
 14. Tab never changes any paint, and the cube always starts clean on a bare tile.
 15. Tab never shifts the cube once I've made a move that I haven't taken back.
+16. A deal never gives the puzzle that it replaces, even in other paints.
 
 ## Other rules
 - A puzzle's floor has just the paints that the pattern needs, and the pattern is symmetric.
@@ -28,7 +29,8 @@ None.
 - The tile under the cube counts toward the pattern like any other.
 - A bump against the edge isn't a move. An undone move comes off the count, with no penalty.
 - The arrows do nothing on a finished floor, but undo and restart still work, for another try at par.
-- Dealing never gives the floor and pattern that it replaces, wherever the cube starts, as that's the same puzzle but for a few Tabs. It may by chance give one that's like a puzzle in the line, and then both are kept.
+- Dealing never gives the floor and pattern that it replaces, wherever the cube starts, even with the paints renamed. That goes by the floor as it was dealt. A renaming is the same in the floor and the pattern, keeps different paints different, and leaves bare tiles bare.
+- A deal may by chance give the last puzzle mirrored or turned, unless that's also a renaming. It may also give one that's like an earlier puzzle, which stays in the line and passes on none of its help.
 - A deal asks for no confirmation, and undo stays within one puzzle. Each deal puts the puzzle in hand, played or not, at the front of a line of up to nine. If that makes ten, one of the other nine is dropped: the one nearest the back that isn't in progress, or the one at the back if they all are. The rest keep their order.
 - A puzzle is in progress when my own Moves is above 0 and my floor isn't finished. Help or a chosen start doesn't make it so.
 - p brings back the puzzle at the front of the line, with its level and its moves, and puts the one in hand at the back. With an empty line it does nothing. n and Enter go by the level of the puzzle in hand.

@@ -42,7 +42,7 @@ The paints are ▲ red, ≈ blue and ● yellow, so the game plays as well witho
             │↓      │      Roll twice the same way, and the yellow does.
             └───────┘
 
-The levels go from one color on a 3×3 floor with a par of 4, to three colors on a 4×4 floor with a par of 13 or 14. From another start, par may be lower or higher.
+The levels go from one color on a 3×3 floor with a par of 4, to three colors on a 4×4 floor with a par of 13 or 14. From another start, par may be lower or higher. A deal never gives the puzzle that it replaces, even in other paints, but it may give that puzzle mirrored or turned, or one from earlier.
 
 ## What's proved
 The proofs are about the game's rules, and three gaps apply to them all:
@@ -60,7 +60,7 @@ The cube (src/cube.stet, src/board.stet, src/game.stet):
 Puzzles and par (src/search.stet, src/puzzle.stet, src/deal.stet, src/app.stet):
 - Every puzzle can be solved in par, can't be solved in fewer moves, and isn't solved already. The cube starts clean on a bare tile.
 - A newly dealt puzzle has its level's size and a par in its level's range. Its pattern is symmetric, and its floor has just the pattern's paints.
-- A deal never gives both the floor and the pattern that it replaces.
+- A deal never gives both the floor and the pattern that it replaces, even with the paints renamed, wherever the cube starts.
 - A deal can't run forever. That it finds a puzzle before it gives up is only tested.
 - Play starts at level 1. Enter works only on a finished floor with the route closed. It deals the next level, or level 9 again.
 
@@ -89,7 +89,7 @@ The window (src/layout.stet, src/view.stet):
 - You can't roll, undo, restart, move the start, get a hint or step the route forward unless places have been found for the pictures. That they're found just when your puzzle shows in the window is only tested.
 
 ## What's only tested
-- That a deal finds a puzzle, with its level's number of colors. It gives up after 60 patterns, and the tests expect at least a third of each level's patterns to give a puzzle. So a level whose par is out of reach fails the tests.
+- That a deal finds a puzzle, with its level's number of colors. It gives up after 60 patterns, and the tests expect at least a third of each level's patterns to give a new puzzle. So a level whose par is out of reach fails the tests.
 - That a deal takes no wait. test/run.stet plays 50 puzzles in the built program by reading its screen, and fails if a deal averages over 250 ms. Measured by hand, the slowest of 1,000 deals at level 9 took under 0.1 s.
 - That a hint takes no wait. The same script follows the hints back from over 1,000 moves at level 9, with the same limit. Measured by hand, the slowest of 16,000 hints there, from all the starts, took about 55 ms.
 - That Tab takes no wait. The script tries every start of ten level 9 puzzles, with the same limit. Measured by hand at level 9, Tab takes 3 ms on average, and under 60 ms for 999 starts in 1,000. The slowest of 120,000 took about 0.3 s.

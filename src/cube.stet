@@ -7,6 +7,15 @@ pub type Paint = red | blue | yellow
 pub data Renaming { red: Paint, blue: Paint, yellow: Paint }
   where red != blue and blue != yellow and yellow != red
 
+pub const renamings = [
+  Renaming { red: :red, blue: :blue, yellow: :yellow },
+  Renaming { red: :red, blue: :yellow, yellow: :blue },
+  Renaming { red: :blue, blue: :red, yellow: :yellow },
+  Renaming { red: :blue, blue: :yellow, yellow: :red },
+  Renaming { red: :yellow, blue: :red, yellow: :blue },
+  Renaming { red: :yellow, blue: :blue, yellow: :red },
+]
+
 pub fn Renaming.apply(self, paint: Paint) -> Paint {
   match paint {
     :red => @red

@@ -80,7 +80,8 @@ pub fn deal(level: Level, replaced: Puzzle?, edit rng: Rng) -> Puzzle {
   claim level.is_met_by(result)
   claim if replaced is some(last) {
     every renaming: Renaming {
-      result.start.floor != last.start.floor.renamed(renaming) or result.pattern != last.pattern.renamed(renaming)
+      result.start.floor != last.start.floor.renamed(renaming)
+        or result.pattern != last.pattern.renamed(renaming)
     }
   }
 
@@ -92,8 +93,8 @@ pub fn deal(level: Level, replaced: Puzzle?, edit rng: Rng) -> Puzzle {
   panic("this level has no puzzle with its par, so check its row in the table")
 }
 
-// A test checks that at least a third of each level's patterns give a puzzle, so such a level runs
-// out of these less than once in 10^10 deals.
+// A test checks that at least a third of each level's patterns give a new puzzle, so such a level
+// runs out of these less than once in 10^10 deals.
 const patterns_per_deal = 60
 
 // The pattern stays the same for a while, or those that are easy to scramble would crowd out the

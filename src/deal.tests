@@ -27,14 +27,17 @@ test "a pattern looks the same in a mirror or upside down" (seed: Int, level: Le
   expect rows == in_mirror or rows == rows.reversed() or rows == in_mirror.reversed()
 }
 
-test "at least a third of each level's patterns give a puzzle, so a deal doesn't run out" {
+test "at least a third of each level's patterns give a new puzzle, so a deal doesn't run out" {
   level = each(Level.all)
-  var rng = random.new(1), puzzles = 0
+  var rng = random.new(1), puzzles = List<Puzzle>()
   for _ in 0..60 {
-    if attempt(level, edit rng) is not none { puzzles += 1 }
+    if attempt(level, edit rng) is some(found) { puzzles.push(found) }
   }
 
-  expect puzzles >= 20
+  expect puzzles.size >= 20
+  for replaced in puzzles {
+    expect puzzles.count(found => not found.is_like(replaced)) >= 20
+  }
 }
 
 test "par is what a breadth-first search finds" (seed: Int) {

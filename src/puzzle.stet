@@ -75,7 +75,10 @@ pub fn Puzzle.is_like(self, other: Puzzle) -> Bool {
       and @pattern == other.pattern.renamed(renaming)
   }
 
-  @start.floor == other.start.floor and @pattern == other.pattern
+  cube.renamings.any(renaming => {
+    @start.floor == other.start.floor.renamed(renaming)
+      and @pattern == other.pattern.renamed(renaming)
+  })
 }
 
 pub fn Puzzle.par(self) -> Size {

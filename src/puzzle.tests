@@ -2,7 +2,7 @@ import ./sketch { board_of, floor_of }
 
 // The cube starts in this column of the top row.
 fn puzzle_of(start: Str, pattern: Str, column: Int = 1) -> Puzzle {
-  Puzzle.solved_within(board_of(start, column, 0), floor_of(pattern), 16) else panic("no solution")
+  Puzzle.solved_within(board_of(start, column, 0), floor_of(pattern), 19) else panic("no solution")
 }
 
 test "two puzzles are alike if one renaming fits both the floor and the pattern" {
