@@ -527,6 +527,27 @@ test "Enter, n, the digits, p and q work behind the message" {
   expect window.session.has_quit()
 }
 
+test "a window that has shrunk shows the pictures in play, on the route and after a win, or in none" {
+  (level, size, does_fit) = each(
+    (9, (52, 22), false),
+    (1, (50, 20), false),
+    (4, (53, 20), false),
+    (9, (54, 22), true),
+    (9, (52, 23), true),
+    (9, (80, 14), true),
+  )
+
+  var window = Window()
+  _ = window.press("{level}")
+  solution = keys_for(window.state.game.puzzle.solution)
+  (before, after) = each((Text(), "s"), (Text("s"), "s"), (solution, "u"))
+  _ = window.press(before)
+  window.resize(size)
+  was_shown = has_pictures(window.press(""))
+  expect has_pictures(window.press(after)) == was_shown
+  expect was_shown == does_fit
+}
+
 test "in each size of window, play goes on exactly when the pictures show" {
   var played = App(0)
   played.deal_at(each(Level.one, :four, :nine))
