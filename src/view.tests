@@ -168,7 +168,19 @@ fn asks_for_room(screen: Str) -> Bool {
   ["Enlarge", "window", "play."].all(word => screen.contains(word))
 }
 
-test "a window has either the pictures or the whole message, and a win never hides the pictures" {
+// The smallest windows that have room for a floor of each size.
+table smallest_windows(columns: Int, rows: Int) -> [(Int, Int); 3] {
+  3 | _ => [(40, 21), (54, 20), (67, 12)]
+  _ | 3 => [(52, 21), (54, 20), (79, 12)]
+  _ | _ => [(52, 23), (54, 22), (79, 14)]
+}
+
+fn has_room(level: Level, window: (Int, Int)) -> Bool {
+  smallest_windows(level.columns, level.rows)
+    .any(((columns, rows)) => window.0 >= columns and window.1 >= rows)
+}
+
+test "a window has the pictures if the floor fits, or else the whole message, won or not" {
   var fresh = App(0)
   fresh.deal_at(each(Level.one, :four, :nine))  // These have the three sizes of floor.
   var won = copy fresh
@@ -181,8 +193,8 @@ test "a window has either the pictures or the whole message, and a win never hid
       after = type_keys(edit won, "", (columns, rows))
       expect has_pictures(before) != asks_for_room(before)
       expect has_pictures(after) != asks_for_room(after)
-      expect has_pictures(after) or not has_pictures(before)
       for screen in [before, after] {
+        expect has_pictures(screen) == has_room(fresh.level, (columns, rows))
         expect screen.contains("p previous puzzle") or not has_pictures(screen)
         expect screen.contains("s par route") or not has_pictures(screen)
       }
@@ -190,19 +202,20 @@ test "a window has either the pictures or the whole message, and a win never hid
   }
 }
 
-test "opening the route never hides the pictures, and its keys are named wherever they show" {
-  var own = App(0)
-  own.deal_at(each(Level.one, :four, :nine))
-  _ = roll(edit own, each(0, own.game.puzzle.par()))
-  var watching = copy own
+test "the route has the pictures just if the floor fits, and its keys are named wherever they show" {
+  var watching = App(0)
+  watching.deal_at(each(Level.one, :four, :nine))
+  _ = roll(edit watching, each(0, watching.game.puzzle.par()))
   _ = type_keys(edit watching, "s ")
 
   // Pictures first fit somewhere in these ranges, at every level.
   for columns in 36..=80 {
     for rows in 10..=24 {
-      if not has_pictures(type_keys(edit own, "", (columns, rows))) { continue }
       screen = type_keys(edit watching, "", (columns, rows))
-      expect has_pictures(screen) and screen.contains("p previous puzzle")
+      expect has_pictures(screen) == has_room(watching.level, (columns, rows))
+      if not has_pictures(screen) { continue }
+
+      expect screen.contains("p previous puzzle")
       expect screen.words().list().join(" ").ends_with(route_keys)
     }
   }
@@ -592,6 +605,26 @@ test "keys do the same together as one by one, and never play a hidden puzzle" (
 
     expect together.press(keys.join("")) == screen
     expect together.state.game == apart.state.game and together.state.line == apart.state.line
+  }
+}
+
+// Each byte picks a key of play, or a win.
+type Plays = List<u8> where it.size <= 12
+
+test "whatever I've done with a puzzle, its pictures need just the same room" (
+  level: Level,
+  plays: Plays,
+) {
+  var state = App(0)
+  state.deal_at(level)
+  for pick in plays {
+    choices = play_keys.map(key => Text(key)) + ["r" + keys_for(state.game.puzzle.solution)]
+    _ = type_keys(edit state, choices[pick % choices.size])
+    for (columns, rows) in smallest_windows(level.columns, level.rows) {
+      expect has_pictures(type_keys(edit state, "", (columns, rows)))
+      expect not has_pictures(type_keys(edit state, "", (columns - 1, rows)))
+      expect not has_pictures(type_keys(edit state, "", (columns, rows - 1)))
+    }
   }
 }
 
