@@ -20,6 +20,7 @@ None.
 14. Tab never changes any paint, and the cube always starts clean on a bare tile.
 15. Tab never shifts the cube once I've made a move that I haven't taken back.
 16. A deal never gives the puzzle that it replaces, even in other paints.
+17. While the window and the puzzle in hand stay the same, no key makes the pictures come or go.
 
 ## Other rules
 - A puzzle's floor has just the paints that the pattern needs, and the pattern is symmetric.
@@ -51,5 +52,6 @@ None.
 - A window that's too small shows a message in place of the pictures, over the header and the help if it has to. The game is kept.
 - While that message shows, the arrows, undo, restart, Tab, h, s and Space do nothing, and aren't kept for later. A hint stays, and an open route keeps its place. n, the digits, Enter, p, q and Ctrl-C work as usual.
 - Each key is judged by the puzzle in hand when its turn comes, even when several arrive together.
-- Neither winning nor opening the route hides the pictures. In a narrow window, the help on a finished floor leaves out the keys 1 to 9, which still work.
+- Whether the pictures show depends only on the window's size and the floor's size. A window that's too small to roll in has the message for the route and a win too.
+- In a narrow window, the help on a finished floor leaves out the keys 1 to 9, which still work.
 - The exit code is 0 after q, 130 after Ctrl-C, and 1 if there's no terminal.

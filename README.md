@@ -5,7 +5,7 @@ A puzzle for the terminal. Roll a cube that lifts and lays down paint, and make 
     stet build
     tmp/main
 
-It needs a UTF-8 terminal of at least 80×14 or 54×22. The floor grows to fill a larger one. While the window is too small to show the puzzle, the arrows, undo, restart, Tab, h, s and Space do nothing.
+It needs a UTF-8 terminal of at least 80×14 or 54×22. The floor grows to fill a larger one. Whether the pictures show depends only on the window's size and the floor's. While the window is too small for them, the arrows, undo, restart, Tab, h, s and Space do nothing.
 
 ## How to play
 Each arrow key tips the cube onto the next tile, and the face that lands swaps paint with that tile. You win when the floor matches the pattern, wherever the cube ends up. Par is the fewest moves that it can be done in.
@@ -95,7 +95,7 @@ The window (src/layout.stet, src/view.stet):
 - That Tab takes no wait. The script tries every start of ten level 9 puzzles, with the same limit. Measured by hand at level 9, Tab takes 3 ms on average, and under 60 ms for 999 starts in 1,000. The slowest of 120,000 took about 0.3 s.
 - All that's drawn. src/reader.tests reads a screen by its lines, marks and colors alone. It reads back all 4,096 cubes on each tile of the smallest 4×4 floor and unfolded, and a few on larger tiles.
 - The keys. After each key of a generated game, the pictures, the header and the status line are compared with a separate, plain model (src/model.tests), in five sizes of window, and with the keys sent in the ways that different terminals send them. Those games include Tab, p, h, s and Space, with the line and the help kept separately. Rolls, and par and hints for short routes, are compared with that model too.
-- That the pictures fit in 80×14 and 54×22, that a window that's too small says so, that neither a win nor the route hides the pictures, that h, s and the route's keys are named, that Tab is named just while it works, and that p is named while there's a puzzle to bring back.
+- That the pictures fit in 80×14 and 54×22, that a window that's too small says so, that the pictures need the same room in play, on the route and after a win, that h, s and the route's keys are named, that Tab is named just while it works, and that p is named while there's a puzzle to bring back.
 - That paused keys aren't kept for later, that the others still work, and that keys which arrive together, or right after a resize, are each judged in their turn.
 - That each run deals fresh puzzles, the exit codes, and that the terminal is put back.
 

@@ -5,6 +5,7 @@ import ./app { App }
 import ./cube { Direction, Paint }
 import ./deal { Level }
 import ./drawing { Grid, muted, strong }
+import ./floor { Side }
 import ./game { Game, Help }
 import ./hint { Hint }
 import ./layout { Layout }
@@ -40,7 +41,7 @@ pub fn show(edit state: App, window: (Size, Size)) {
   claim before Game.step_forward(_) { last picture_places(_, window) returned some(_) }
 
   // The view runs again for each key, so one right behind a deal is judged by the new puzzle.
-  if picture_places(state, window) is not none {
+  if picture_places(floor_size(state.game), window) is not none {
     if state.game.is_route_open() {
       handle_route_keys(edit state.game)
     } else {
@@ -51,9 +52,9 @@ pub fn show(edit state: App, window: (Size, Size)) {
   handle_keys(edit state)
 
   // Where the help has wrapped, its second row has room for Tab, and the row on top may not.
-  places = picture_places(state, window)
+  places = picture_places(floor_size(state.game), window)
   does_tab_work = places is not none and state.game.can_move_start()
-  is_wrapped = does_help_wrap(state, window.0)
+  is_wrapped = does_play_help_wrap(window.0)
   var help = key_help(state, window.0)
   if does_tab_work and is_wrapped { help += [Run { text: "  " }] + key_runs([tab_key]) }
 
@@ -69,15 +70,20 @@ const tab_key = ("Tab", "move start")
 // The header, the row of help under it, and the status line.
 const fixed_rows = 3
 
-// Returns none if the window is too small to show the puzzle in hand.
-fn picture_places(state: App, window: (Size, Size)) -> Layout? {
+fn floor_size(current: Game) -> (Side, Side) {
+  (current.puzzle.pattern.columns, current.puzzle.pattern.rows)
+}
+
+// Returns none if the window is too small to show a floor of this size. It isn't given the game, so
+// that nothing the player does with a puzzle can make its pictures come or go.
+fn picture_places(tiles: (Side, Side), window: (Size, Size)) -> Layout? {
   (columns, rows) = window
 
-  // The help wraps at most once in a window that's wide enough for any pictures.
-  help_rows = if does_help_wrap(state, columns) { 2 } else { 1 }
+  // No help takes more rows than the one during play, and that wraps at most once in a window
+  // that's wide enough for any pictures.
+  help_rows = if does_play_help_wrap(columns) { 2 } else { 1 }
   rows_left = try Size.of(rows - fixed_rows - help_rows)
-  pattern = state.game.puzzle.pattern
-  layout.fit(pattern.columns, pattern.rows, columns, rows_left)
+  layout.fit(tiles.0, tiles.1, columns, rows_left)
 }
 
 // These keys work in a window of any size, so that the player can go to a level that fits.
@@ -265,30 +271,24 @@ fn route_help() -> List<Run> {
 
 fn key_help(state: App, columns: Size) -> List<Run> {
   if state.game.is_route_open() { return route_help() }
+  if not state.game.is_won() { return play_help() }
 
   // The help is longer on a finished floor. If that made it wrap, it would take a row from the
   // pictures, which may have none to spare.
-  runs = help_runs(state, has_levels: true)
-  if state.game.is_won() and width_of(runs) > columns { return help_runs(state, has_levels: false) }
+  onward = ("Enter", if state.level.next() == state.level { "next puzzle" } else { "next level" })
+  runs = help_runs(onward, has_levels: true)
+  if width_of(runs) > columns { return help_runs(onward, has_levels: false) }
   runs
 }
 
-fn does_help_wrap(state: App, columns: Size) -> Bool {
-  width_of(key_help(state, columns)) > columns
-}
+fn play_help() -> List<Run> { help_runs(("←↑↓→", "roll"), has_levels: true) }
+
+fn does_play_help_wrap(columns: Size) -> Bool { width_of(play_help()) > columns }
 
 fn width_of(runs: [Run]) -> Int { runs.sum(run => run.text.char_count()) }
 
-fn help_runs(state: App, has_levels: Bool) -> List<Run> {
-  onward = if state.level.next() == state.level { "next puzzle" } else { "next level" }
-  keys = [
-    if state.game.is_won() { ("Enter", onward) } else { ("←↑↓→", "roll") },
-    ("u", "undo"),
-    ("r", "restart"),
-    ("n", "new"),
-    ("1-9", "level"),
-    ("q", "quit"),
-  ]
+fn help_runs(first_key: (Str, Str), has_levels: Bool) -> List<Run> {
+  keys = [first_key, ("u", "undo"), ("r", "restart"), ("n", "new"), ("1-9", "level"), ("q", "quit")]
 
   key_runs(keys.filter(((key, _)) => has_levels or key != "1-9"))
 }
