@@ -25,7 +25,7 @@ None.
 ## Other rules
 - A puzzle's floor has just the paints that the pattern needs, and the pattern is symmetric.
 - While Moves is 0, Tab sets the cube down on the next bare tile in reading order, and the first follows the last. That tile becomes the puzzle's start, through undo, restart and the line. It takes no wait at any level.
-- Par, the hints and the route are those of the start that I've chosen. So Tab can take par outside the range that its level deals.
+- Par, the hints and the route are those of the start that I've chosen. So Tab can take par outside the range that its level deals, and a win in that par with no help is still "Perfect!".
 - Tab isn't a roll, a deal or help. The level, the pattern, the line and the help that I've had stay as they are.
 - The tile under the cube counts toward the pattern like any other.
 - A bump against the edge isn't a move. An undone move comes off the count, with no penalty.

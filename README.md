@@ -24,6 +24,8 @@ Each arrow key tips the cube onto the next tile, and the face that lands swaps p
 | 1 to 9 | Choose a level |
 | q | Quit |
 
+A terminal sends some keys, such as the arrows, as several bytes. If those arrive more than about 50 ms apart, as on a poor remote connection, the key may be lost or taken for another.
+
 Tab goes through the bare tiles in reading order, and changes no paint. The tile that you choose is that puzzle's start from then on, and par, the hints and the route are worked out from it. Any help that you've had with the puzzle still counts.
 
 Each deal sets the puzzle in hand aside, at the front of a line of up to nine. If the line was full, it drops the puzzle nearest its back that isn't in progress. A puzzle is in progress when your Moves is above 0 and your floor isn't finished, whatever help you've had or start you've chosen. If all nine are in progress, the one at the back is dropped, and that game is lost.
