@@ -1,5 +1,4 @@
 // A small tiled floor. The pattern that a player has to match is a Floor too.
-import arrays
 import ./cube { Direction, Paint, Renaming, one_if }
 
 const max_side = 4
@@ -130,7 +129,10 @@ pub fn Floor.renamed(self, renaming: Renaming) -> Floor {
     }
   }
 
-  Floor { ..self, tiles: arrays.map(@tiles, tile => tile.map(paint => renaming.apply(paint))) }
+  var tiles = @tiles
+  for edit tile in tiles { tile = tile.map(paint => renaming.apply(paint)) }
+
+  Floor { ..self, tiles }
 }
 
 // A win compares whole floors, so nothing that the player can't see may keep two of them apart.
