@@ -1,11 +1,12 @@
 // A Session runs the view with no terminal.
 import random
 import ./cube { Cube }
+import ./driver { Window, asks_for_room, has_pictures, status_line }
 import ./floor { Spot }
 import ./model { Model }
 import ./puzzle { Puzzle }
 import ./reader { Screen }
-import ./sketch { board_of, floor_of }
+import ./sketch { five_starts, floor_of, four_ways, puzzle_of }
 
 const up = "\x1b[A"
 const down = "\x1b[B"
@@ -25,9 +26,7 @@ fn type_keys(edit state: App, keys: Str, size: (Int, Int) = (80, 24)) -> Text {
 
 fn app_with(start: Str, pattern: Str) -> App {
   var state = App(0)
-  state.game = Game(
-    Puzzle.solved_within(board_of(start, 0, 0), floor_of(pattern), 9) else panic("no solution")
-  )
+  state.game = Game(puzzle_of(start, 0, 0, pattern))
   state
 }
 
@@ -83,11 +82,6 @@ test "a finished floor compares the moves with par" {
   expect screen_after(route).contains("Perfect! Solved in 4 moves, which is par.")
   expect screen_after(down + up + down + up + route)
     .contains("Solved in 8 moves, 4 over the par of 4.")
-}
-
-fn status_line(screen: Str) -> Text {
-  lines = screen.lines()
-  lines[lines.size - 2].trim()
 }
 
 test "only a win in par is perfect, and any other says how far over it was" {
@@ -158,14 +152,6 @@ test "the pictures fit the smallest windows that README.md names, before a win a
   expect won.contains("Cube, unfolded") and won.contains("Perfect!")
   help = won.lines().last() else ""
   expect help.trim().starts_with("Enter next") and help.ends_with("q quit")
-}
-
-fn has_pictures(screen: Str) -> Bool {
-  ["Floor", "Pattern", "Cube, unfolded"].all(title => screen.contains(title))
-}
-
-fn asks_for_room(screen: Str) -> Bool {
-  ["Enlarge", "window", "play."].all(word => screen.contains(word))
 }
 
 // The smallest windows that have room for a floor of each size.
@@ -459,25 +445,6 @@ test "if all nine are in progress, it drops the one at the back, even for an unt
   expect tour_line(edit state, 10) == "9:0 9:1 8:1 7:1 6:1 5:1 4:1 3:1 2:1 5:0"
 }
 
-// A window that stays open from one key to the next, as a real one does.
-type Window { state: App, session: ui.Session, size: (Int, Int) }
-
-fn Window.new(seed: Int = 0) -> Window {
-  Window { state: App(seed), session: ui.Session.new((80, 24)), size: (80, 24) }
-}
-
-fn Window.resize(edit self, size: (Int, Int)) {
-  @session.resize(size)
-  @size = size
-}
-
-fn Window.press(edit self, keys: Str) -> Text {
-  @session.send_keys(keys)
-  @session
-    .render((edit provider) => with ui.View = edit provider { show(edit @state, @size) })
-    .text()
-}
-
 const play_keys = [
   up,
   right,
@@ -500,7 +467,7 @@ const play_keys = [
 test "the arrows, undo, restart, h and s do nothing behind the message, then or later" {
   var window = Window()
   _ = window.press("5")
-  before = window.press(keys_for(window.state.game.puzzle.solution[..2]))
+  before = window.roll(2)
   expect before.contains("Moves 2")
 
   // The keys come before the smaller window has been drawn.
@@ -508,7 +475,7 @@ test "the arrows, undo, restart, h and s do nothing behind the message, then or 
   expect asks_for_room(window.press(each(Text(each(play_keys)), play_keys.join(""))))
 
   window.resize((80, 24))
-  expect window.press("") == before
+  expect window.text() == before
   expect window.press("u").contains("Moves 1")
 }
 
@@ -529,7 +496,7 @@ test "keys that arrive together are each judged by the puzzle that's then in han
 
 test "Enter, n, the digits, p and q work behind the message" {
   var window = Window()
-  _ = window.press(keys_for(window.state.game.puzzle.solution))
+  _ = window.win()
   window.resize(each((30, 8), (80, 4), (0, 0)))
   for (key, level, set_aside) in [("\r", 2, 1), ("n", 2, 2), ("7", 7, 3), ("p", 2, 3)] {
     expect not has_pictures(window.press(key))
@@ -537,7 +504,7 @@ test "Enter, n, the digits, p and q work behind the message" {
   }
 
   _ = window.press("q")
-  expect window.session.has_quit()
+  expect window.has_quit()
 }
 
 test "a window that has shrunk shows the pictures in play, on the route and after a win, or in none" {
@@ -552,11 +519,11 @@ test "a window that has shrunk shows the pictures in play, on the route and afte
 
   var window = Window()
   _ = window.press("{level}")
-  solution = keys_for(window.state.game.puzzle.solution)
+  solution = window.solution()
   (before, after) = each((Text(), "s"), (Text("s"), "s"), (solution, "u"))
   _ = window.press(before)
   window.resize(size)
-  was_shown = has_pictures(window.press(""))
+  was_shown = has_pictures(window.text())
   expect has_pictures(window.press(after)) == was_shown
   expect was_shown == does_fit
 }
@@ -596,7 +563,7 @@ test "keys do the same together as one by one, and never play a hidden puzzle" (
     together.resize(sizes[burst.size % sizes.size])
     apart.resize(sizes[burst.size % sizes.size])
 
-    var screen = apart.press("")
+    var screen = apart.text()
     for key in keys {
       (before, is_paused) = (apart.state.game, asks_for_room(screen) and play_keys.has(key))
       screen = apart.press(key)
@@ -628,67 +595,50 @@ test "whatever I've done with a puzzle, its pictures need just the same room" (
   }
 }
 
-// Par is 5, by ←↑↑→↓, ←↑↓→↑, ↑←↑→↓ or ↑←↓→↑.
-fn four_ways() -> Window {
-  var window = Window()
-  window.state.game = Game(
-    Puzzle.solved_within(board_of("..r/r../..r", 1, 2), floor_of("..r/.r./..r"), 9)
-      else panic("no solution")
-  )
-  window
-}
-
-// Presses these keys, with each arrow written as it's drawn.
-fn Window.play(edit self, keys: Str) -> Text {
-  @press(keys.replace("←", left).replace("↑", up).replace("↓", down).replace("→", right))
-}
-
-fn Window.status_after(edit self, keys: Str) -> Text { status_line(@play(keys)) }
-
 test "h names the next roll, and stays through a bump but not a move" {
-  var window = four_ways()
-  hinted = window.play("h")
+  var window = Window.playing(four_ways())
+  hinted = window.press("h")
   expect status_line(hinted) == "Hint: roll ←. 5 moves to go." and hinted.contains("Moves 0")
-  expect window.play("H↓") == hinted
-  expect not window.play("←").contains("Hint")
+  expect window.press("H↓") == hinted
+  expect not window.press("←").contains("Hint")
   expect window.status_after("↑↑→h") == "Hint: roll ↓. 1 move to go."
 
-  won = window.play("↓")
+  won = window.press("↓")
   expect status_line(won) == "Solved in 5 moves, which is par, with 2 hints."
-  expect window.play("h") == won
+  expect window.press("h") == won
   expect window.status_after("u↓") == "Solved in 5 moves, which is par, with 2 hints."
 }
 
 test "h follows whichever par route I'm on, or says how far back one is" {
-  var window = four_ways()
+  var window = Window.playing(four_ways())
   expect window.status_after("↑←↓" + each("h", "H")) == "Hint: roll →. 2 moves to go."
 
-  lost = window.play("r↑→↓←h")
+  lost = window.press("r↑→↓←h")
   expect status_line(lost) == "Hint: undo 3 moves to get back on a par route."
   expect lost.contains("Moves 4")
   expect window.status_after("uuuh") == "Hint: roll ←. 4 moves to go."
 }
 
 test "a hint stays through each key that takes no move back and keeps the puzzle in hand" {
-  var window = four_ways()
-  hinted = window.play("h")
-  expect window.play(each("u", "\x08", "r", "p", "\r", " ")) == hinted
+  var window = Window.playing(four_ways())
+  hinted = window.press("h")
+  expect window.press(each("u", "\x08", "r", "p", "\r", " ")) == hinted
 }
 
 test "a hint goes when a move is taken back, the puzzle leaves my hand or the route opens" {
-  var window = four_ways()
-  expect window.play("np←h").contains("Hint")
-  expect not window.play(each("u", "\x08", "r", "n", "np", "3p", "p", "pp", "ss")).contains("Hint")
+  var window = Window.playing(four_ways())
+  expect window.press("np←h").contains("Hint")
+  expect not window.press(each("u", "\x08", "r", "n", "np", "3p", "p", "pp", "ss")).contains("Hint")
 }
 
 test "a hint counts against its puzzle through restart and the line, and against no other" {
-  var window = four_ways()
+  var window = Window.playing(four_ways())
   expect window.status_after("←→h") == "Hint: undo 1 move to get back on a par route."
   expect window.status_after("←↑↑→↓") == "Solved in 7 moves, 2 over par, with 1 hint."
   expect window.status_after("rnp↑←↓→↑") == "Solved in 5 moves, which is par, with 1 hint."
 
   _ = window.press(each("n", "\r", "p"))
-  expect window.status_after(keys_for(window.state.game.puzzle.solution)).starts_with("Perfect!")
+  expect window.status_after(window.solution()).starts_with("Perfect!")
 }
 
 test "a win has one move in the singular, and a thousand as the header does" {
@@ -701,8 +651,6 @@ test "a win has one move in the singular, and a thousand as the header does" {
   expect status_line(type_keys(edit state, keys)) == expected
 }
 
-fn Window.screen(edit self) -> Screen { Screen(render_after(edit @state, "", @size)) }
-
 // Whether the screen has this floor, with the cube on this tile and this paint on its base.
 fn has_board(screen: Screen, picture: Str, tile: (Int, Int), base: Paint?) -> Bool {
   corner = screen.corner_under("Floor")
@@ -712,30 +660,30 @@ fn has_board(screen: Screen, picture: Str, tile: (Int, Int), base: Paint?) -> Bo
 }
 
 test "s opens the route to step through, and then returns me to my own game" {
-  var window = four_ways()
-  own = window.play("→")
-  opened = window.play(each("s", "S"))
+  var window = Window.playing(four_ways())
+  own = window.press("→")
+  opened = window.press(each("s", "S"))
   expect status_line(opened) == "Par route: move 0 of 5" and opened.contains("Moves 1")
   expect has_board(window.screen(), "..r/r../..r", (1, 2), none)
-  for key in "u←↑↓→h".chars { expect window.play("{key}") == opened }
+  for key in "u←↑↓→h".chars { expect window.press("{key}") == opened }
 
   expect window.status_after("  ") == "Par route: move 2 of 5"
   expect has_board(window.screen(), "..r/.../..r", (0, 1), :red)
 
-  last = window.play("    ")
+  last = window.press("    ")
   expect status_line(last) == "Par route: move 5 of 5" and not last.contains("Solved")
   expect has_board(window.screen(), "..r/.r./..r", (1, 1), none)
-  expect window.play("\r") == last
+  expect window.press("\r") == last
   expect window.status_after(each("\x7f", "\x08", "u")) == "Par route: move 4 of 5"
-  expect window.play("r") == opened
+  expect window.press("r") == opened
 
-  expect window.play("s") == own
+  expect window.press("s") == own
   expect has_board(window.screen(), "..r/r../...", (2, 2), :red)
   expect window.status_after("u←↑↑→↓") == "Solved in 5 moves, which is par, route shown."
 }
 
 test "a stray s costs nothing, and watching after a win counts only for a later one" {
-  var window = four_ways()
+  var window = Window.playing(four_ways())
   perfect = "Perfect! Solved in 5 moves, which is par."
   expect window.status_after("ss ↑←↑→↓") == perfect
   expect window.status_after("s s") == perfect
@@ -745,134 +693,124 @@ test "a stray s costs nothing, and watching after a win counts only for a later 
 }
 
 test "a deal closes the route, and my own game goes into the line" {
-  var window = four_ways()
-  dealt = window.play("←→hs 3")
+  var window = Window.playing(four_ways())
+  dealt = window.press("←→hs 3")
   expect dealt.contains("Level 3   Moves 0") and not dealt.contains("Par route:")
-  expect window.status_after(keys_for(window.state.game.puzzle.solution)).starts_with("Perfect!")
+  expect window.status_after(window.solution()).starts_with("Perfect!")
 
-  back = window.play("p")
+  back = window.press("p")
   expect back.contains("Moves 2") and status_line(back) == "2 tiles to go"
   expect window.status_after("←↑↑→↓") == "Solved in 7 moves, 2 over par, route shown."
 }
 
 test "Enter, and p with an empty line, leave the route open, and it always opens at move 0" {
-  var window = four_ways()
-  stepped = window.play("←↑↑→↓s  ")
-  expect window.play(each("\r", "p")) == stepped
+  var window = Window.playing(four_ways())
+  stepped = window.press("←↑↑→↓s  ")
+  expect window.press(each("\r", "p")) == stepped
   expect window.status_after(each("ss", "nps", "npsp ps")) == "Par route: move 0 of 5"
 }
 
 test "h, s and Space are paused behind the message, and an open route keeps its place" {
-  var window = four_ways()
-  before = window.play("")
+  var window = Window.playing(four_ways())
+  before = window.text()
   window.resize((30, 8))
-  _ = window.play("hs ")
+  _ = window.press("hs ")
   window.resize((80, 24))
-  expect window.play("") == before
+  expect window.text() == before
   expect window.status_after("←↑↑→↓") == "Perfect! Solved in 5 moves, which is par."
 
-  _ = window.play("s ")
+  _ = window.press("s ")
   window.resize((30, 8))
-  _ = window.play(each(" urs", " ", "u", "r", "s", "\r"))
+  _ = window.press(each(" urs", " ", "u", "r", "s", "\r"))
   window.resize((80, 24))
   expect window.status_after("") == "Par route: move 1 of 5"
 }
 
-// Par is 6 from the middle of the bottom row, where the cube is, and from the top left.
-fn five_starts() -> Window {
-  var window = Window()
-  window.state.game = Game(
-    Puzzle.solved_within(board_of(".r./.rr/..r", 1, 2), floor_of("..r/.rr/..r"), 9)
-      else panic("no solution")
-  )
-  window
-}
-
-// Whether that floor is as it was dealt, with a clean cube on this tile and no moves.
-fn Window.starts_at(edit self, tile: (Int, Int)) -> Bool {
-  screen = @screen()
+// Whether the floor of `five_starts` is as it was dealt, with a clean cube on this tile and no
+// moves.
+fn starts_at(screen: Screen, tile: (Int, Int)) -> Bool {
   has_board(screen, ".r./.rr/..r", tile, none)
     and screen.cube_unfolded() == Cube {}
     and screen.words(0).contains("Level 1 Moves 0")
 }
 
 test "Tab sets the cube down on each bare tile in turn, and then where it was" {
-  var window = five_starts()
-  dealt = window.play("")
+  var window = Window.playing(five_starts())
+  dealt = window.text()
   for tile in [(0, 0), (2, 0), (0, 1), (0, 2), (1, 2)] {
-    _ = window.play("\t")
-    expect window.starts_at(tile)
+    _ = window.press("\t")
+    expect starts_at(window.screen(), tile)
   }
 
-  expect window.play("") == dealt
-  expect window.play("\x1b[Z") == dealt  // Shift-Tab isn't Tab.
+  expect window.text() == dealt
+  expect window.press("\x1b[Z") == dealt  // Shift-Tab isn't Tab.
 }
 
 test "Tab does nothing after a move, and undo and restart return to the tile that I chose" {
-  var window = five_starts()
-  rolled = window.play("\t→")
+  var window = Window.playing(five_starts())
+  rolled = window.press("\t→")
   expect has_board(window.screen(), ".../.rr/..r", (1, 0), :red)
-  expect not rolled.contains("Tab") and window.play("\t") == rolled
+  expect not rolled.contains("Tab") and window.press("\t") == rolled
 
-  expect window.play("u").contains("Tab move start")
-  expect window.starts_at((0, 0))
-  _ = window.play("\t←↓r")
-  expect window.starts_at((2, 0))
+  expect window.press("u").contains("Tab move start")
+  expect starts_at(window.screen(), (0, 0))
+  _ = window.press("\t←↓r")
+  expect starts_at(window.screen(), (2, 0))
 }
 
 test "a win in par from the tile that I chose is perfect, and Tab then does nothing" {
-  var window = five_starts()
-  won = window.play("\t→↓→←→↑")
+  var window = Window.playing(five_starts())
+  won = window.press("\t→↓→←→↑")
   expect status_line(won) == "Perfect! Solved in 6 moves, which is par."
-  expect window.play("\t") == won
+  expect window.press("\t") == won
 }
 
 test "par, the hint and the route are those of the tile that I chose" {
-  var window = five_starts()
-  _ = window.play("\t".repeat(each(1..=4)))
+  var window = Window.playing(five_starts())
+  _ = window.press("\t".repeat(each(1..=4)))
   Puzzle { start, pattern, .. } = window.state.game.puzzle
   par = model.fewest_moves(start, pattern, 12) else panic("no solution")
   route = model.winning_routes(model.model_of(start), model.grid_of(pattern), par)[0]
   expect window.screen().words(0).ends_with("Par {par}")
   expect window.status_after("h") == "Hint: roll {arrow_mark(route[0])}. {par} moves to go."
   expect window.status_after("s") == "Par route: move 0 of {par}"
-  expect window.starts_at((start.spot.column, start.spot.row))
+  expect starts_at(window.screen(), (start.spot.column, start.spot.row))
   expect window.status_after("s" + keys_for(route))
     == "Solved in {par} moves, which is par, with 1 hint."
 }
 
 test "Tab takes a hint off the screen, but the help that I've had still counts" {
-  var window = five_starts()
+  var window = Window.playing(five_starts())
   expect window.status_after("h") == "Hint: roll ↑. 6 moves to go."
-  expect not window.play("\t").contains("Hint")
+  expect not window.press("\t").contains("Hint")
   expect window.status_after("→↓→←→↑") == "Solved in 6 moves, which is par, with 1 hint."
 
-  window = five_starts()
+  window = Window.playing(five_starts())
   expect window.status_after("s s\t→↓→←→↑") == "Solved in 6 moves, which is par, route shown."
 }
 
 test "the tile that I chose stays with its puzzle in the line" {
-  var window = five_starts()
-  _ = window.play("\t\tnp")
-  expect window.starts_at((2, 0))
-  expect window.play("↓").contains("Moves 1")
-  _ = window.play("r")
-  expect window.starts_at((2, 0))
+  var window = Window.playing(five_starts())
+  _ = window.press("\t\tnp")
+  expect starts_at(window.screen(), (2, 0))
+  expect window.press("↓").contains("Moves 1")
+  _ = window.press("r")
+  expect starts_at(window.screen(), (2, 0))
 }
 
 test "Tab does nothing with the route open or behind the message, but works after a bump" {
-  var window = five_starts()
-  _ = window.play("s\ts")
-  expect window.starts_at((1, 2))
+  var window = Window.playing(five_starts())
+  _ = window.press("s\ts")
+  expect starts_at(window.screen(), (1, 2))
 
   window.resize((30, 8))
-  _ = window.play("\t")
+  _ = window.press("\t")
   window.resize((80, 24))
-  _ = window.play("")
-  expect window.starts_at((1, 2))
+  _ = window.text()
+  expect starts_at(window.screen(), (1, 2))
 
-  _ = window.play("↓\t")
-  expect window.starts_at((0, 0))
+  _ = window.press("↓\t")
+  expect starts_at(window.screen(), (0, 0))
 }
 
 // What a player who followed the rules on paper would have: the plain model of the puzzle as it was

@@ -1,0 +1,86 @@
+// Lets tests play the game with no terminal: they press keys, and read the screen that results.
+import extra/term_ui as ui
+import extra/tui { Frame }
+import ./app { App }
+import ./game { Game }
+import ./puzzle { Puzzle }
+import ./reader { Screen }
+import ./sketch { arrows_of }
+import ./view
+
+// A window that stays open from one key to the next, as a real one does.
+pub type Window { pub readonly state: App, session: ui.Session, size: (Int, Int) }
+
+pub fn Window.new(seed: Int = 0, size: (Int, Int) = (80, 24)) -> Window {
+  Window { state: App(seed), session: ui.Session.new(size), size }
+}
+
+// A window with this puzzle in place of the first deal.
+pub fn Window.playing(take chosen: Puzzle) -> Window {
+  var window = Window()
+  window.state.game = Game(chosen)
+  window
+}
+
+// Another window, which has always had this size, with its own copy of the game.
+pub fn Window.copy_at(self, size: (Int, Int)) -> Window {
+  Window { state: @state, session: ui.Session.new(size), size }
+}
+
+// This draws nothing, so the next keys come before the new size has been drawn.
+pub fn Window.resize(edit self, size: (Int, Int)) {
+  @session.resize(size)
+  @size = size
+}
+
+// Presses these keys together, and returns the text on the screen. An arrow is written as it's
+// drawn, as in "→↓u".
+pub fn Window.press(edit self, keys: Str) -> Text { @frame_after(keys).text() }
+
+pub fn Window.text(edit self) -> Text { @press("") }
+
+pub fn Window.status_after(edit self, keys: Str) -> Text { status_line(@press(keys)) }
+
+pub fn Window.screen_after(edit self, keys: Str) -> Screen { Screen(@frame_after(keys)) }
+
+pub fn Window.screen(edit self) -> Screen { @screen_after("") }
+
+// The arrows that win the puzzle in hand in par, from its start.
+pub fn Window.solution(self) -> Text { arrows_of(@state.game.puzzle.solution) }
+
+pub fn Window.win(edit self) -> Text { @press(@solution()) }
+
+// Presses the next arrows of the solution, which can't bump the edge.
+pub fn Window.roll(edit self, times: Size = 1) -> Text {
+  done = @state.game.moves.size
+  @press(arrows_of(@state.game.puzzle.solution[done..done + times]))
+}
+
+pub fn Window.has_quit(self) -> Bool { @session.has_quit() }
+
+fn Window.frame_after(edit self, keys: Str) -> Frame {
+  @session.send_keys(as_sent(keys))
+  @session.render((edit provider) => with ui.View = edit provider { view.show(edit @state, @size) })
+}
+
+// Replaces each arrow with what a terminal sends for it.
+pub fn as_sent(keys: Str, before_arrow: Str = "\x1b[") -> Text {
+  keys
+    .replace("↑", "{before_arrow}A")
+    .replace("↓", "{before_arrow}B")
+    .replace("→", "{before_arrow}C")
+    .replace("←", "{before_arrow}D")
+}
+
+pub fn status_line(screen: Str) -> Text {
+  lines = screen.lines()
+  lines[lines.size - 2].trim()
+}
+
+pub fn has_pictures(screen: Str) -> Bool {
+  ["Floor", "Pattern", "Cube, unfolded"].all(title => screen.contains(title))
+}
+
+pub fn asks_for_room(screen: Str) -> Bool {
+  ["Enlarge", "window", "play."].all(word => screen.contains(word))
+}
