@@ -2,6 +2,7 @@
 import extra/term_ui as ui
 import extra/tui { Frame }
 import ./app { App }
+import ./deal { Level }
 import ./game { Game }
 import ./puzzle { Puzzle }
 import ./reader { Screen }
@@ -22,6 +23,13 @@ pub fn Window.playing(take chosen: Puzzle) -> Window {
   window
 }
 
+// A window in which this level has been chosen, so the first deal is in the line.
+pub fn Window.at_level(level: Level) -> Window {
+  var window = Window()
+  window.state.deal_at(level)
+  window
+}
+
 // Another window, which has always had this size, with its own copy of the game.
 pub fn Window.copy_at(self, size: (Int, Int)) -> Window {
   Window { state: @state, session: ui.Session.new(size), size }
@@ -38,6 +46,12 @@ pub fn Window.resize(edit self, size: (Int, Int)) {
 pub fn Window.press(edit self, keys: Str) -> Text { @frame_after(keys).text() }
 
 pub fn Window.text(edit self) -> Text { @press("") }
+
+// What a window of this size would show of the game.
+pub fn Window.text_at(self, size: (Int, Int)) -> Text {
+  var other = @copy_at(size)
+  other.text()
+}
 
 pub fn Window.status_after(edit self, keys: Str) -> Text { status_line(@press(keys)) }
 

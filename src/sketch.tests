@@ -36,6 +36,9 @@ pub fn puzzle_of(start: Str, column: Int, row: Int, pattern: Str) -> Puzzle {
     else panic("no solution")
 }
 
+// Par is 4, by →↓→↑.
+pub fn three_paints() -> Puzzle { puzzle_of(".r./b../..y", 0, 0, "..r/b../..y") }
+
 // Par is 5, by ←↑↑→↓, ←↑↓→↑, ↑←↑→↓ or ↑←↓→↑.
 pub fn four_ways() -> Puzzle { puzzle_of("..r/r../..r", 1, 2, "..r/.r./..r") }
 

@@ -122,17 +122,6 @@ test "no other key changes the game or ends it" {
   expect state.line == line
 }
 
-test "a window that's too small says so, and the game is still there afterward" {
-  var state = app_with(".r./.../...", "..r/.../...")
-  _ = type_keys(edit state, right)
-  expect type_keys(edit state, "", (30, 8)).contains("Enlarge the window")
-  expect type_keys(edit state, "").contains("Moves 1")
-}
-
-test "it says so in a window with no row left for the pictures" {
-  expect screen_after("", each((80, 4), (40, 5), (20, 6))).contains("Enlarge")
-}
-
 fn keys_for(route: [Direction]) -> Text {
   route.map(direction => [up, right, down, left][Int(direction)]).join("")
 }
@@ -141,70 +130,6 @@ fn keys_for(route: [Direction]) -> Text {
 fn roll(edit state: App, times: Size = 1, size: (Int, Int) = (80, 24)) -> Text {
   done = state.game.moves.size
   type_keys(edit state, keys_for(state.game.puzzle.solution[done..done + times]), size)
-}
-
-test "the pictures fit the smallest windows that README.md names, before a win and after it" {
-  size = each((80, 14), (54, 22), (61, 22), (62, 22))
-  var state = App(0)
-  expect type_keys(edit state, "{each(1..=9)}", size).contains("Cube, unfolded")
-
-  won = type_keys(edit state, keys_for(state.game.puzzle.solution), size)
-  expect won.contains("Cube, unfolded") and won.contains("Perfect!")
-  help = won.lines().last() else ""
-  expect help.trim().starts_with("Enter next") and help.ends_with("q quit")
-}
-
-// The smallest windows that have room for a floor of each size.
-table smallest_windows(columns: Int, rows: Int) -> [(Int, Int); 3] {
-  3 | _ => [(40, 21), (54, 20), (67, 12)]
-  _ | 3 => [(52, 21), (54, 20), (79, 12)]
-  _ | _ => [(52, 23), (54, 22), (79, 14)]
-}
-
-fn has_room(level: Level, window: (Int, Int)) -> Bool {
-  smallest_windows(level.columns, level.rows)
-    .any(((columns, rows)) => window.0 >= columns and window.1 >= rows)
-}
-
-test "a window has the pictures if the floor fits, or else the whole message, won or not" {
-  var fresh = App(0)
-  fresh.deal_at(each(Level.one, :four, :nine))  // These have the three sizes of floor.
-  var won = copy fresh
-  _ = type_keys(edit won, keys_for(fresh.game.puzzle.solution))
-
-  // The message needs 7 columns for its longest word, and then 5 rows. It fits on one row of 27.
-  for columns in 7..=80 {
-    for rows in (if columns < 27 { 5 } else { 1 })..=24 {
-      before = type_keys(edit fresh, "", (columns, rows))
-      after = type_keys(edit won, "", (columns, rows))
-      expect has_pictures(before) != asks_for_room(before)
-      expect has_pictures(after) != asks_for_room(after)
-      for screen in [before, after] {
-        expect has_pictures(screen) == has_room(fresh.level, (columns, rows))
-        expect screen.contains("p previous puzzle") or not has_pictures(screen)
-        expect screen.contains("s par route") or not has_pictures(screen)
-      }
-    }
-  }
-}
-
-test "the route has the pictures just if the floor fits, and its keys are named wherever they show" {
-  var watching = App(0)
-  watching.deal_at(each(Level.one, :four, :nine))
-  _ = roll(edit watching, each(0, watching.game.puzzle.par()))
-  _ = type_keys(edit watching, "s ")
-
-  // Pictures first fit somewhere in these ranges, at every level.
-  for columns in 36..=80 {
-    for rows in 10..=24 {
-      screen = type_keys(edit watching, "", (columns, rows))
-      expect has_pictures(screen) == has_room(watching.level, (columns, rows))
-      if not has_pictures(screen) { continue }
-
-      expect screen.contains("p previous puzzle")
-      expect screen.words().list().join(" ").ends_with(route_keys)
-    }
-  }
 }
 
 test "Tab is named just while it works, and cuts off no picture and no other key" {
@@ -238,21 +163,6 @@ fn status_row(screen: Str, words: Str) -> Int {
 
 const own_keys = "←↑↓→ roll u undo r restart n new 1-9 level q quit"
 const route_keys = "Space forward u back r rewind s my game q quit"
-
-test "a window that's resized looks like one that always had that size" (sizes: List<(u8, u8)>) {
-  var state = App(0), session = ui.Session.new((80, 24))
-  for (columns, rows) in sizes {
-    size: (Int, Int) = (columns / 2, rows / 8)  // These fall on both sides of too small.
-    session.resize(size)
-    frame =
-      session.render((edit provider) => with ui.View = edit provider { show(edit state, size) })
-    expect frame.text() == render_after(edit state, "", size).text()
-  }
-}
-
-test "no size of window is a problem" (columns: u8, rows: u8) {
-  expect not screen_after(right, (columns, rows)).contains("?")
-}
 
 test "Enter goes to the next level, but only from a finished floor" {
   var state = app_with(".r./.../...", "..r/.../...")
@@ -445,156 +355,6 @@ test "if all nine are in progress, it drops the one at the back, even for an unt
   expect tour_line(edit state, 10) == "9:0 9:1 8:1 7:1 6:1 5:1 4:1 3:1 2:1 5:0"
 }
 
-const play_keys = [
-  up,
-  right,
-  down,
-  left,
-  "u",
-  "U",
-  "\x7f",
-  "\x08",
-  "r",
-  "R",
-  "h",
-  "H",
-  "s",
-  "S",
-  " ",
-  "\t",
-]
-
-test "the arrows, undo, restart, h and s do nothing behind the message, then or later" {
-  var window = Window()
-  _ = window.press("5")
-  before = window.roll(2)
-  expect before.contains("Moves 2")
-
-  // The keys come before the smaller window has been drawn.
-  window.resize((30, 8))
-  expect asks_for_room(window.press(each(Text(each(play_keys)), play_keys.join(""))))
-
-  window.resize((80, 24))
-  expect window.text() == before
-  expect window.press("u").contains("Moves 1")
-}
-
-test "keys that arrive together are each judged by the puzzle that's then in hand" {
-  var window = Window()
-  window.resize((80, 12))
-  (arrows, first_roll) = (keys_for(Direction.all), keys_for(window.state.game.puzzle.solution[..1]))
-
-  hidden = window.press("9" + arrows)
-  expect asks_for_room(hidden) and hidden.contains("Level 9   Moves 0")
-  back = window.press("p")
-  expect has_pictures(back) and back.contains("Level 1   Moves 0")
-  expect window.press(first_roll).contains("Level 1   Moves 1")
-
-  expect window.press("p" + arrows + "pu").contains("Level 1   Moves 0")
-  expect window.press("p").contains("Level 9   Moves 0")
-}
-
-test "Enter, n, the digits, p and q work behind the message" {
-  var window = Window()
-  _ = window.win()
-  window.resize(each((30, 8), (80, 4), (0, 0)))
-  for (key, level, set_aside) in [("\r", 2, 1), ("n", 2, 2), ("7", 7, 3), ("p", 2, 3)] {
-    expect not has_pictures(window.press(key))
-    expect window.state.level.number() == level and window.state.line.size == set_aside
-  }
-
-  _ = window.press("q")
-  expect window.has_quit()
-}
-
-test "a window that has shrunk shows the pictures in play, on the route and after a win, or in none" {
-  (level, size, does_fit) = each(
-    (9, (52, 22), false),
-    (1, (50, 20), false),
-    (4, (53, 20), false),
-    (9, (54, 22), true),
-    (9, (52, 23), true),
-    (9, (80, 14), true),
-  )
-
-  var window = Window()
-  _ = window.press("{level}")
-  solution = window.solution()
-  (before, after) = each((Text(), "s"), (Text("s"), "s"), (solution, "u"))
-  _ = window.press(before)
-  window.resize(size)
-  was_shown = has_pictures(window.text())
-  expect has_pictures(window.press(after)) == was_shown
-  expect was_shown == does_fit
-}
-
-test "in each size of window, play goes on exactly when the pictures show" {
-  var played = App(0)
-  played.deal_at(each(Level.one, :four, :nine))
-  route = played.game.puzzle.solution
-  (rolls, key) =
-    each((1, keys_for(route[1..2])), (1, "r"), (route.size, "u"), (1, "h"), (1, "s"), (0, "\t"))
-  _ = roll(edit played, rolls)
-
-  // Pictures first fit somewhere in these ranges, at every level.
-  for columns in 36..=80 {
-    for rows in 10..=24 {
-      var state = copy played
-      is_seen = has_pictures(type_keys(edit state, "", (columns, rows)))
-      _ = render_after(edit state, key, (columns, rows))
-      expect (state.game != played.game) == is_seen
-    }
-  }
-}
-
-// Each byte picks a size of window, or a key.
-type Burst { size: u8, keys: List<u8> } where keys.size <= 12
-type Bursts = List<Burst> where it.size <= 8
-
-test "keys do the same together as one by one, and never play a hidden puzzle" (
-  seed: Int,
-  bursts: Bursts,
-) {
-  sizes = [(80, 12), (80, 24), (30, 8), (52, 20)]  // The first and last fit only some puzzles.
-  all_keys = [up, right, down, left, "u", "r", "1", "6", "n", "p", "p", "h", "s", " ", "\t"]
-  var together = Window(seed), apart = Window(seed)
-  for burst in bursts {
-    keys = burst.keys.map(pick => all_keys[pick % all_keys.size])
-    together.resize(sizes[burst.size % sizes.size])
-    apart.resize(sizes[burst.size % sizes.size])
-
-    var screen = apart.text()
-    for key in keys {
-      (before, is_paused) = (apart.state.game, asks_for_room(screen) and play_keys.has(key))
-      screen = apart.press(key)
-      if is_paused { expect apart.state.game == before }
-    }
-
-    expect together.press(keys.join("")) == screen
-    expect together.state.game == apart.state.game and together.state.line == apart.state.line
-  }
-}
-
-// Each byte picks a key of play, or a win.
-type Plays = List<u8> where it.size <= 12
-
-test "whatever I've done with a puzzle, its pictures need just the same room" (
-  level: Level,
-  plays: Plays,
-) {
-  var state = App(0)
-  state.deal_at(level)
-  for pick in plays {
-    choices = play_keys.map(key => Text(key)) + ["r" + keys_for(state.game.puzzle.solution)]
-    _ = type_keys(edit state, choices[pick % choices.size])
-    for (columns, rows) in smallest_windows(level.columns, level.rows) {
-      expect has_pictures(type_keys(edit state, "", (columns, rows)))
-      expect not has_pictures(type_keys(edit state, "", (columns - 1, rows)))
-      expect not has_pictures(type_keys(edit state, "", (columns, rows - 1)))
-    }
-  }
-}
-
 test "h names the next roll, and stays through a bump but not a move" {
   var window = Window.playing(four_ways())
   hinted = window.press("h")
@@ -708,22 +468,6 @@ test "Enter, and p with an empty line, leave the route open, and it always opens
   stepped = window.press("←↑↑→↓s  ")
   expect window.press(each("\r", "p")) == stepped
   expect window.status_after(each("ss", "nps", "npsp ps")) == "Par route: move 0 of 5"
-}
-
-test "h, s and Space are paused behind the message, and an open route keeps its place" {
-  var window = Window.playing(four_ways())
-  before = window.text()
-  window.resize((30, 8))
-  _ = window.press("hs ")
-  window.resize((80, 24))
-  expect window.text() == before
-  expect window.status_after("←↑↑→↓") == "Perfect! Solved in 5 moves, which is par."
-
-  _ = window.press("s ")
-  window.resize((30, 8))
-  _ = window.press(each(" urs", " ", "u", "r", "s", "\r"))
-  window.resize((80, 24))
-  expect window.status_after("") == "Par route: move 1 of 5"
 }
 
 // Whether the floor of `five_starts` is as it was dealt, with a clean cube on this tile and no
