@@ -3,7 +3,8 @@ import random
 import ./cube { Cube }
 import ./driver { Window, asks_for_room, has_pictures, status_line }
 import ./floor { Spot }
-import ./model { Model }
+import ./model
+import ./notebook { Notebook, expect_screen_to_show, expected_top_row, place_to_drop }
 import ./puzzle { Puzzle }
 import ./reader { Screen }
 import ./sketch { five_starts, floor_of, four_ways, puzzle_of }
@@ -557,185 +558,6 @@ test "Tab does nothing with the route open or behind the message, but works afte
   expect starts_at(window.screen(), (0, 0))
 }
 
-// What a player who followed the rules on paper would have: the plain model of the puzzle as it was
-// dealt, and after each move since, and the help that they've had. What a hint advises is taken
-// from the real code, as the plain search is too slow for the high levels. hint.tests compares the
-// two.
-type Notebook {
-  level: Int,
-  dealt: Puzzle,
-  boards: List<Model>,
-  rolls: List<Direction> = [],
-  is_hint_showing: Bool = false,
-  route_move: Int? = none,
-  hints: Int = 0,
-  was_route_shown: Bool = false,
-  was_route_shown_before_win: Bool = false,
-}
-
-fn Notebook.new(level: Int, take dealt: Puzzle) -> Notebook {
-  Notebook { level, boards: [model.model_of(dealt.start)], dealt }
-}
-
-fn Notebook.moves(self) -> Int { @boards.size - 1 }
-
-fn Notebook.tiles_to_go(self) -> Int {
-  goal = model.grid_of(@dealt.pattern).flat_map(row => row)
-  tiles = @boards[@moves()].tiles.flat_map(row => row)
-  List.filled_by(goal.size, at => tiles[at] != goal[at]).count(is_wrong => is_wrong)
-}
-
-fn Notebook.roll(edit self, direction: Direction) {
-  if @route_move is not none { return }
-  (dx, dy) = [(0, -1), (1, 0), (0, 1), (-1, 0)][Int(direction)]
-  var next = copy @boards[@moves()]
-  if @tiles_to_go() == 0 or not next.roll(dx, dy) { return }
-  @boards.push(next)
-  @rolls.push(direction)
-  @is_hint_showing = false
-  if @tiles_to_go() == 0 { @was_route_shown_before_win = @was_route_shown }
-}
-
-fn Notebook.undo(edit self) {
-  if @route_move is some(move) {
-    @route_move = max(move - 1, 0)
-  } else if @rolls.pop() is not none {
-    _ = @boards.pop()
-    @is_hint_showing = false
-  }
-}
-
-fn Notebook.restart(edit self) {
-  for _ in 0..(@route_move else @moves()) { @undo() }
-}
-
-fn Notebook.press_h(edit self) {
-  if @is_hint_showing or @tiles_to_go() == 0 or @route_move is not none { return }
-  @is_hint_showing = true
-  @hints += 1
-}
-
-fn Notebook.press_s(edit self) {
-  @is_hint_showing = false
-  @route_move = if @route_move is none { 0 } else { none }
-}
-
-fn Notebook.press_space(edit self) {
-  move = @route_move else return
-  @route_move = min(move + 1, @dealt.solution.size)
-  @was_route_shown = true
-}
-
-// The new par is taken from the real code, like a hint. deal.tests compares it with the plain
-// search.
-fn Notebook.press_tab(edit self) {
-  if @moves() > 0 or @route_move is not none { return }
-  edit now = @boards[0]
-  loop {
-    now.x += 1
-    if now.x == now.tiles[0].size { (now.x, now.y) = (0, (now.y + 1) % now.tiles.size) }
-    if now.tiles[now.y][now.x] is none { break }
-  }
-
-  @dealt = @dealt.started_at(Spot { column: now.x, row: now.y })
-  @is_hint_showing = false
-}
-
-fn Notebook.set_aside(self) -> Notebook {
-  Notebook { ..self, is_hint_showing: false, route_move: none }
-}
-
-fn Notebook.pictured(self) -> Model {
-  move = @route_move else return @boards[@moves()]
-  var route = Notebook(@level, @dealt)
-  for direction in @dealt.solution[..move] { route.roll(direction) }
-  route.boards[move]
-}
-
-fn expect_screen_to_show(screen: Screen, notes: Notebook) {
-  (moves, par) = (notes.moves(), notes.dealt.solution.size)
-  expect screen.words(0) == "Rolling Paint Cube Level {notes.level} Moves {moves} Par {par}"
-
-  now = notes.pictured()
-  [top, north, east, west, south, bottom] = now.pointing()
-  corner = screen.corner_under("Floor")
-  expect screen.tiles(corner) == now.tiles
-  expect screen.cube_tile(corner) == (now.x, now.y)
-  expect screen.cube_from_above() == Cube { top, north, east, west, south }
-  expect screen.cube_unfolded() == Cube { top, north, east, west, south, bottom }
-  expect screen.tiles(screen.corner_under("Pattern")) == model.grid_of(notes.dealt.pattern)
-
-  expect screen.words(-2) == expected_status(notes)
-  if notes.route_move is none {
-    expect screen.words(-1).starts_with("{expected_first_help(notes)} u undo r restart n new")
-  } else {
-    expect screen.words(-1) == route_keys
-  }
-
-  expect screen.marks_match_colors()
-}
-
-fn expected_top_help(notes: Notebook, has_line: Bool) -> Text {
-  var names = List<Text>()
-  if notes.route_move is none and notes.tiles_to_go() > 0 { names.push("h hint") }
-  if notes.route_move is none { names.push("s par route") }
-  if notes.route_move is none and notes.moves() == 0 { names.push("Tab move start") }
-  if has_line { names.push("p previous puzzle") }
-  names.join(" ")
-}
-
-fn expected_first_help(notes: Notebook) -> Text {
-  if notes.tiles_to_go() > 0 { return "←↑↓→ roll" }
-  if notes.level < 9 { "Enter next level" } else { "Enter next puzzle" }
-}
-
-fn expected_hint(notes: Notebook) -> Text {
-  match hint.after(notes.dealt, notes.rolls) {
-    :undo(1) => "Hint: undo 1 move to get back on a par route."
-    :undo(count) => "Hint: undo {count} moves to get back on a par route."
-    :roll(direction, to_go) => {
-      arrow = ["↑", "→", "↓", "←"][Int(direction)]
-      "Hint: roll {arrow}. " + if to_go == 1 { "1 move to go." } else { "{to_go} moves to go." }
-    }
-  }
-}
-
-fn expected_ending(notes: Notebook) -> Text? {
-  if notes.was_route_shown_before_win { return "route shown." }
-  match notes.hints {
-    0 => none
-    1 => "with 1 hint."
-    else => "with {notes.hints} hints."
-  }
-}
-
-fn expected_status(notes: Notebook) -> Text {
-  (moves, par, to_go) = (notes.moves(), notes.dealt.solution.size, notes.tiles_to_go())
-  if notes.route_move is some(move) { return "Par route: move {move} of {par}" }
-  if notes.is_hint_showing { return expected_hint(notes) }
-  if to_go == 0 and expected_ending(notes) is some(ending) {
-    if moves == par { return "Solved in {par} moves, which is par, {ending}" }
-    return "Solved in {moves} moves, {moves - par} over par, {ending}"
-  }
-
-  if to_go == 0 and moves == par { return "Perfect! Solved in {par} moves, which is par." }
-  if to_go == 0 {
-    return "Solved in {moves} moves, {moves - par} over the par of {par}."
-  }
-
-  if moves == 0 { return "The face that lands swaps paint with its tile." }
-
-  (before, now) = (notes.boards[moves - 1], notes.boards[moves])
-  change = match (before.tiles[now.y][now.x], now.tiles[now.y][now.x]) {
-    (none, none) => ""
-    (some(was), none) => "Lifted {reader.mark_of(was)} "
-    (none, some(laid)) => "Laid {reader.mark_of(laid)} "
-    (some(was), some(laid)) => "Swapped {reader.mark_of(laid)} for {reader.mark_of(was)} "
-  }
-
-  change + if to_go == 1 { "1 tile to go" } else { "{to_go} tiles to go" }
-}
-
 test "the smallest windows have whole pictures and name every key, before a win and after it" {
   (size, help_after_win) = each(
     ((54, 22), "Enter next puzzle u undo r restart n new q quit"),
@@ -789,15 +611,6 @@ type Keystroke =
   | tab
 
 type Keystrokes = List<Keystroke> where it.size <= 40
-
-// The first of these ten has just been set aside, so it stays.
-fn place_to_drop(line: [Notebook]) -> Int {
-  for at in reverse 1..10 {
-    if line[at].moves() == 0 or line[at].tiles_to_go() == 0 { return at }
-  }
-
-  9
-}
 
 // Presses each key in the game and follows it on paper, and compares the whole screen after each.
 fn play_along(seed: Int, keystrokes: [Keystroke], size: (Int, Int), keyboard: Keyboard) {
@@ -869,7 +682,7 @@ fn play_along(seed: Int, keystrokes: [Keystroke], size: (Int, Int), keyboard: Ke
 
     screen = Screen(frame)
     expect_screen_to_show(screen, notes)
-    expect screen.words(1) == expected_top_help(notes, has_line: not line.is_empty())
+    expect screen.words(1) == expected_top_row(notes, has_line: not line.is_empty())
   }
 }
 
@@ -976,7 +789,7 @@ test "after 1,000 moves in the smallest windows, the hints win in par and all is
     notes.press_h()
     hinted = Screen(render_after(edit state, "h", size))
     expect_screen_to_show(hinted, notes)
-    expect hinted.words(1) == expected_top_help(notes, has_line: true)
+    expect hinted.words(1) == expected_top_row(notes, has_line: true)
 
     notes.press_s()
     expect_screen_to_show(Screen(render_after(edit state, "s", size)), notes)
