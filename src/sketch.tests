@@ -55,3 +55,8 @@ pub table arrow_of(direction: Direction) -> Str {
 pub fn arrows_of(route: [Direction]) -> Text {
   route.map(direction => arrow_of(direction)).join("")
 }
+
+pub fn direction_of(arrow: Str) -> Direction {
+  Direction.all.first_where(direction => arrow_of(direction) == arrow)
+    else panic("{arrow} is no arrow")
+}
