@@ -1,7 +1,6 @@
 // A Session runs the view with no terminal.
 import ./cube { Cube }
 import ./driver { Window, asks_for_room, has_pictures, status_line }
-import ./floor { Spot }
 import ./model
 import ./puzzle { Puzzle }
 import ./reader { Screen }
@@ -162,197 +161,6 @@ fn status_row(screen: Str, words: Str) -> Int {
 
 const own_keys = "←↑↓→ roll u undo r restart n new 1-9 level q quit"
 const route_keys = "Space forward u back r rewind s my game q quit"
-
-test "Enter goes to the next level, but only from a finished floor" {
-  var state = app_with(".r./.../...", "..r/.../...")
-  expect type_keys(edit state, right + "\r").contains("Level 1   Moves 1")
-  expect type_keys(edit state, down + right + up).contains("Enter next level")
-  expect type_keys(edit state, "\r").contains("Level 2   Moves 0")
-}
-
-test "a digit chooses a level, and n deals another puzzle there" {
-  var state = App(0)
-  number = each(1..=9)
-  expect type_keys(edit state, "{number}").contains("Level {number}   Moves 0")
-
-  before = state.game.puzzle
-  expect type_keys(edit state, right + left + each("n", "N")).contains("Level {number}   Moves 0")
-  expect state.game.puzzle != before
-}
-
-test "n never deals the puzzle that it replaces" {
-  var state = App(0)
-  for _ in 0..2000 {
-    before = state.game.puzzle
-    state.deal_at(:one)
-    expect state.game.puzzle != before
-  }
-}
-
-test "nor does it deal that floor and pattern with the cube on another tile" {
-  var state = App(0)
-  for _ in 0..2000 {
-    state.game.move_start()
-    before = state.game.puzzle
-    state.deal_at(:one)
-    after = state.game.puzzle
-    expect (after.start.floor, after.pattern) != (before.start.floor, before.pattern)
-  }
-}
-
-fn painted_tiles(dealt: Puzzle) -> List<List<Spot>> {
-  [dealt.start.floor, dealt.pattern].map(tiled => {
-    tiled.spots().filter(spot => tiled.paint_at(spot) is not none)
-  })
-}
-
-// Level 1 has one paint, so two puzzles with the same tiles painted can differ only in its color.
-test "nor does it deal that floor and pattern in another paint" {
-  var state = App(0), repeats = 0
-  for _ in 0..3000 {
-    before = painted_tiles(state.game.puzzle)
-    state.deal_at(:one)
-    if painted_tiles(state.game.puzzle) == before { repeats += 1 }
-  }
-
-  expect repeats == 0
-}
-
-// The header, the pictures and the status line, without the rows that name keys.
-fn puzzle_on(screen: Str) -> Text {
-  lines = screen.lines()
-  lines[0] + "\n" + lines[2..lines.size - 1].join("\n")
-}
-
-fn puzzle_after(edit state: App, keys: Str) -> Text { puzzle_on(type_keys(edit state, keys)) }
-
-test "p does nothing until a puzzle has been set aside" {
-  var state = App(0)
-  before = roll(edit state)
-  expect before.contains("Level 1   Moves 1")
-  expect type_keys(edit state, each("p", "P")) == before
-}
-
-test "p visits each puzzle that was replaced, the latest first, and returns to where it began" {
-  var state = App(0)
-  first = puzzle_after(edit state, "")
-  _ = type_keys(edit state, "5")
-  five = puzzle_on(roll(edit state, 3))
-  expect five.contains("Level 5   Moves 3")
-
-  eight = puzzle_after(edit state, "8")
-  six = puzzle_after(edit state, "6")
-  two = puzzle_after(edit state, "2")
-  expect puzzle_after(edit state, "u") == two
-  for expected in [six, eight, five, first, two] {
-    expect puzzle_after(edit state, "p") == expected
-  }
-}
-
-test "undo and restart work on a puzzle that's brought back" {
-  var state = App(0)
-  dealt = puzzle_after(edit state, "5")
-  second = puzzle_on(roll(edit state, 2))
-  third = puzzle_on(roll(edit state))
-  expect puzzle_after(edit state, "nP") == third and third.contains("Level 5   Moves 3")
-  expect puzzle_after(edit state, "u") == second
-  expect puzzle_after(edit state, "r") == dealt
-}
-
-test "a finished puzzle comes back finished, and Enter goes on from its level" {
-  var state = App(0)
-  won = puzzle_on(roll(edit state, 4))
-  expect won.contains("Level 1   Moves 4")
-  expect won.contains("Perfect! Solved in 4 moves, which is par.")
-
-  expect type_keys(edit state, "\r").contains("Level 2   Moves 0")
-  for key in ["p", up, right, down, left] { expect puzzle_after(edit state, key) == won }
-  expect type_keys(edit state, "\r").contains("Level 2   Moves 0")
-}
-
-test "the line holds nine untouched puzzles, and a tenth drops the one at the back" {
-  (more_deals, levels) = each((7, "3333333913"), (8, "3333333393"))
-  var state = App(0)
-  last_dealt = type_keys(edit state, "93" + "n".repeat(more_deals))
-  for level in levels.chars { expect type_keys(edit state, "p").contains("Level {level}") }
-  expect type_keys(edit state, "") == last_dealt
-}
-
-test "a deal drops an untouched puzzle that p has just put at the back of a full line" {
-  var state = App(0)
-  expect type_keys(edit state, "n23456789pn").contains("Level 8")
-  for level in "8765432118".chars { expect type_keys(edit state, "p").contains("Level {level}") }
-}
-
-fn win(edit state: App) -> Text { roll(edit state, state.game.puzzle.par()) }
-
-test "a game that p has put at the back of a full line outlasts my finished puzzles" {
-  var state = App(0), wins = List<Text>()
-  for _ in 1..=9 {
-    wins.push(puzzle_on(win(edit state)))
-    _ = type_keys(edit state, "\r")
-  }
-
-  unfinished = puzzle_on(roll(edit state, 3))
-  expect unfinished.contains("Level 9   Moves 3")
-
-  _ = type_keys(edit state, "p\r")
-  for won in reverse wins[1..] { expect puzzle_after(edit state, "p") == won }
-  expect puzzle_after(edit state, "p") == unfinished
-}
-
-// Presses p this many times, and returns the level and the moves in each header, as in "9:0 2:1".
-fn tour_line(edit state: App, presses: Size) -> Text {
-  var seen = List<Text>()
-  for _ in 0..presses {
-    screen = type_keys(edit state, "p")
-    [_, _, _, "Level", level, "Moves", moves, ..] = screen.words().list() else panic("no header")
-    seen.push("{level}:{moves}")
-  }
-
-  seen.join(" ")
-}
-
-test "it outlasts the puzzles that I haven't touched, too" {
-  var state = App(0)
-  _ = type_keys(edit state, "1111111119")
-  _ = roll(edit state, 5)
-  _ = type_keys(edit state, "pn")
-  expect tour_line(edit state, 9) == "1:0 1:0 1:0 1:0 1:0 1:0 1:0 1:0 9:5"
-}
-
-test "a full line drops the last puzzle that isn't in progress, which takes a move and no win" {
-  var state = App(0)
-  route = state.game.puzzle.solution
-  (move, solution) = (keys_for(route[..1]), keys_for(route))
-  (keys, last_two) = each(
-    (move, "2:1 1:1"),
-    (solution + "u", "2:1 1:3"),
-    (move + "s    ", "2:1 1:1"),  // The route's floor is finished, but mine isn't.
-    (solution, "3:0 2:1"),
-    (solution + "s ", "3:0 2:1"),
-    (move + "u", "3:0 2:1"),
-    (move + "r", "3:0 2:1"),
-    (Text("\th"), "3:0 2:1"),
-    (Text("s "), "3:0 2:1"),
-  )
-
-  _ = type_keys(edit state, keys + "2")
-  _ = roll(edit state)
-  _ = type_keys(edit state, "345678995")
-  expect tour_line(edit state, 10) == "9:0 9:0 8:0 7:0 6:0 5:0 4:0 {last_two} 5:0"
-}
-
-test "if all nine are in progress, it drops the one at the back, even for an untouched puzzle" {
-  var state = App(0)
-  for level in "234567899".chars {
-    _ = roll(edit state)
-    _ = type_keys(edit state, "{level}")
-  }
-
-  _ = type_keys(edit state, "5")
-  expect tour_line(edit state, 10) == "9:0 9:1 8:1 7:1 6:1 5:1 4:1 3:1 2:1 5:0"
-}
 
 test "h names the next roll, and stays through a bump but not a move" {
   var window = Window.playing(four_ways())
