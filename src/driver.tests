@@ -2,11 +2,13 @@
 import extra/term_ui as ui
 import extra/tui { Frame }
 import ./app { App }
+import ./cube { Paint }
 import ./deal { Level }
 import ./game { Game }
+import ./model
 import ./puzzle { Puzzle }
 import ./reader { Screen }
-import ./sketch { arrows_of }
+import ./sketch { arrows_of, floor_of }
 import ./view
 
 // A window that stays open from one key to the next, as a real one does.
@@ -97,4 +99,12 @@ pub fn has_pictures(screen: Str) -> Bool {
 
 pub fn asks_for_room(screen: Str) -> Bool {
   ["Enlarge", "window", "play."].all(word => screen.contains(word))
+}
+
+// Whether the screen has this floor, with the cube on this tile and this paint on its base.
+pub fn has_board(screen: Screen, picture: Str, tile: (Int, Int), base: Paint?) -> Bool {
+  corner = screen.corner_under("Floor")
+  screen.tiles(corner) == model.grid_of(floor_of(picture))
+    and screen.cube_tile(corner) == tile
+    and screen.cube_unfolded().bottom == base
 }

@@ -1,9 +1,6 @@
 // A Session runs the view with no terminal.
 import ./cube { Cube }
 import ./driver { Window, asks_for_room, has_pictures, status_line }
-import ./model
-import ./puzzle { Puzzle }
-import ./reader { Screen }
 import ./sketch { five_starts, floor_of, four_ways, puzzle_of }
 
 const up = "\x1b[A"
@@ -162,52 +159,6 @@ fn status_row(screen: Str, words: Str) -> Int {
 const own_keys = "←↑↓→ roll u undo r restart n new 1-9 level q quit"
 const route_keys = "Space forward u back r rewind s my game q quit"
 
-test "h names the next roll, and stays through a bump but not a move" {
-  var window = Window.playing(four_ways())
-  hinted = window.press("h")
-  expect status_line(hinted) == "Hint: roll ←. 5 moves to go." and hinted.contains("Moves 0")
-  expect window.press("H↓") == hinted
-  expect not window.press("←").contains("Hint")
-  expect window.status_after("↑↑→h") == "Hint: roll ↓. 1 move to go."
-
-  won = window.press("↓")
-  expect status_line(won) == "Solved in 5 moves, which is par, with 2 hints."
-  expect window.press("h") == won
-  expect window.status_after("u↓") == "Solved in 5 moves, which is par, with 2 hints."
-}
-
-test "h follows whichever par route I'm on, or says how far back one is" {
-  var window = Window.playing(four_ways())
-  expect window.status_after("↑←↓" + each("h", "H")) == "Hint: roll →. 2 moves to go."
-
-  lost = window.press("r↑→↓←h")
-  expect status_line(lost) == "Hint: undo 3 moves to get back on a par route."
-  expect lost.contains("Moves 4")
-  expect window.status_after("uuuh") == "Hint: roll ←. 4 moves to go."
-}
-
-test "a hint stays through each key that takes no move back and keeps the puzzle in hand" {
-  var window = Window.playing(four_ways())
-  hinted = window.press("h")
-  expect window.press(each("u", "\x08", "r", "p", "\r", " ")) == hinted
-}
-
-test "a hint goes when a move is taken back, the puzzle leaves my hand or the route opens" {
-  var window = Window.playing(four_ways())
-  expect window.press("np←h").contains("Hint")
-  expect not window.press(each("u", "\x08", "r", "n", "np", "3p", "p", "pp", "ss")).contains("Hint")
-}
-
-test "a hint counts against its puzzle through restart and the line, and against no other" {
-  var window = Window.playing(four_ways())
-  expect window.status_after("←→h") == "Hint: undo 1 move to get back on a par route."
-  expect window.status_after("←↑↑→↓") == "Solved in 7 moves, 2 over par, with 1 hint."
-  expect window.status_after("rnp↑←↓→↑") == "Solved in 5 moves, which is par, with 1 hint."
-
-  _ = window.press(each("n", "\r", "p"))
-  expect window.status_after(window.solution()).starts_with("Perfect!")
-}
-
 test "a win has one move in the singular, and a thousand as the header does" {
   var state = app_with(".r./.../...", ".../.../...")
   (keys, expected) = each(
@@ -216,150 +167,4 @@ test "a win has one move in the singular, and a thousand as the header does" {
     ((down + up).repeat(500) + right, "Solved in 1001 moves, 1000 over the par of 1."),
   )
   expect status_line(type_keys(edit state, keys)) == expected
-}
-
-// Whether the screen has this floor, with the cube on this tile and this paint on its base.
-fn has_board(screen: Screen, picture: Str, tile: (Int, Int), base: Paint?) -> Bool {
-  corner = screen.corner_under("Floor")
-  screen.tiles(corner) == model.grid_of(floor_of(picture))
-    and screen.cube_tile(corner) == tile
-    and screen.cube_unfolded().bottom == base
-}
-
-test "s opens the route to step through, and then returns me to my own game" {
-  var window = Window.playing(four_ways())
-  own = window.press("→")
-  opened = window.press(each("s", "S"))
-  expect status_line(opened) == "Par route: move 0 of 5" and opened.contains("Moves 1")
-  expect has_board(window.screen(), "..r/r../..r", (1, 2), none)
-  for key in "u←↑↓→h".chars { expect window.press("{key}") == opened }
-
-  expect window.status_after("  ") == "Par route: move 2 of 5"
-  expect has_board(window.screen(), "..r/.../..r", (0, 1), :red)
-
-  last = window.press("    ")
-  expect status_line(last) == "Par route: move 5 of 5" and not last.contains("Solved")
-  expect has_board(window.screen(), "..r/.r./..r", (1, 1), none)
-  expect window.press("\r") == last
-  expect window.status_after(each("\x7f", "\x08", "u")) == "Par route: move 4 of 5"
-  expect window.press("r") == opened
-
-  expect window.press("s") == own
-  expect has_board(window.screen(), "..r/r../...", (2, 2), :red)
-  expect window.status_after("u←↑↑→↓") == "Solved in 5 moves, which is par, route shown."
-}
-
-test "a stray s costs nothing, and watching after a win counts only for a later one" {
-  var window = Window.playing(four_ways())
-  perfect = "Perfect! Solved in 5 moves, which is par."
-  expect window.status_after("ss ↑←↑→↓") == perfect
-  expect window.status_after("s s") == perfect
-  expect window.status_after("np") == perfect
-  expect window.status_after(each("u↓", "r↑←↑→↓"))
-    == "Solved in 5 moves, which is par, route shown."
-}
-
-test "a deal closes the route, and my own game goes into the line" {
-  var window = Window.playing(four_ways())
-  dealt = window.press("←→hs 3")
-  expect dealt.contains("Level 3   Moves 0") and not dealt.contains("Par route:")
-  expect window.status_after(window.solution()).starts_with("Perfect!")
-
-  back = window.press("p")
-  expect back.contains("Moves 2") and status_line(back) == "2 tiles to go"
-  expect window.status_after("←↑↑→↓") == "Solved in 7 moves, 2 over par, route shown."
-}
-
-test "Enter, and p with an empty line, leave the route open, and it always opens at move 0" {
-  var window = Window.playing(four_ways())
-  stepped = window.press("←↑↑→↓s  ")
-  expect window.press(each("\r", "p")) == stepped
-  expect window.status_after(each("ss", "nps", "npsp ps")) == "Par route: move 0 of 5"
-}
-
-// Whether the floor of `five_starts` is as it was dealt, with a clean cube on this tile and no
-// moves.
-fn starts_at(screen: Screen, tile: (Int, Int)) -> Bool {
-  has_board(screen, ".r./.rr/..r", tile, none)
-    and screen.cube_unfolded() == Cube {}
-    and screen.words(0).contains("Level 1 Moves 0")
-}
-
-test "Tab sets the cube down on each bare tile in turn, and then where it was" {
-  var window = Window.playing(five_starts())
-  dealt = window.text()
-  for tile in [(0, 0), (2, 0), (0, 1), (0, 2), (1, 2)] {
-    _ = window.press("\t")
-    expect starts_at(window.screen(), tile)
-  }
-
-  expect window.text() == dealt
-  expect window.press("\x1b[Z") == dealt  // Shift-Tab isn't Tab.
-}
-
-test "Tab does nothing after a move, and undo and restart return to the tile that I chose" {
-  var window = Window.playing(five_starts())
-  rolled = window.press("\t→")
-  expect has_board(window.screen(), ".../.rr/..r", (1, 0), :red)
-  expect not rolled.contains("Tab") and window.press("\t") == rolled
-
-  expect window.press("u").contains("Tab move start")
-  expect starts_at(window.screen(), (0, 0))
-  _ = window.press("\t←↓r")
-  expect starts_at(window.screen(), (2, 0))
-}
-
-test "a win in par from the tile that I chose is perfect, and Tab then does nothing" {
-  var window = Window.playing(five_starts())
-  won = window.press("\t→↓→←→↑")
-  expect status_line(won) == "Perfect! Solved in 6 moves, which is par."
-  expect window.press("\t") == won
-}
-
-test "par, the hint and the route are those of the tile that I chose" {
-  var window = Window.playing(five_starts())
-  _ = window.press("\t".repeat(each(1..=4)))
-  Puzzle { start, pattern, .. } = window.state.game.puzzle
-  par = model.fewest_moves(start, pattern, 12) else panic("no solution")
-  route = model.winning_routes(model.model_of(start), model.grid_of(pattern), par)[0]
-  expect window.screen().words(0).ends_with("Par {par}")
-  expect window.status_after("h") == "Hint: roll {arrow_mark(route[0])}. {par} moves to go."
-  expect window.status_after("s") == "Par route: move 0 of {par}"
-  expect starts_at(window.screen(), (start.spot.column, start.spot.row))
-  expect window.status_after("s" + keys_for(route))
-    == "Solved in {par} moves, which is par, with 1 hint."
-}
-
-test "Tab takes a hint off the screen, but the help that I've had still counts" {
-  var window = Window.playing(five_starts())
-  expect window.status_after("h") == "Hint: roll ↑. 6 moves to go."
-  expect not window.press("\t").contains("Hint")
-  expect window.status_after("→↓→←→↑") == "Solved in 6 moves, which is par, with 1 hint."
-
-  window = Window.playing(five_starts())
-  expect window.status_after("s s\t→↓→←→↑") == "Solved in 6 moves, which is par, route shown."
-}
-
-test "the tile that I chose stays with its puzzle in the line" {
-  var window = Window.playing(five_starts())
-  _ = window.press("\t\tnp")
-  expect starts_at(window.screen(), (2, 0))
-  expect window.press("↓").contains("Moves 1")
-  _ = window.press("r")
-  expect starts_at(window.screen(), (2, 0))
-}
-
-test "Tab does nothing with the route open or behind the message, but works after a bump" {
-  var window = Window.playing(five_starts())
-  _ = window.press("s\ts")
-  expect starts_at(window.screen(), (1, 2))
-
-  window.resize((30, 8))
-  _ = window.press("\t")
-  window.resize((80, 24))
-  _ = window.text()
-  expect starts_at(window.screen(), (1, 2))
-
-  _ = window.press("↓\t")
-  expect starts_at(window.screen(), (0, 0))
 }
