@@ -11,6 +11,9 @@ import ./reader { Screen }
 import ./sketch { arrows_of, floor_of }
 import ./view
 
+// These have the three sizes of floor.
+pub const levels_by_floor = [Level.one, :four, :nine]
+
 // A window that stays open from one key to the next, as a real one does.
 pub type Window { pub readonly state: App, session: ui.Session, size: (Int, Int) }
 

@@ -1,10 +1,7 @@
 // Windows of every size: when the pictures show, and which keys work while they don't.
 import ./deal { Level }
-import ./driver { Window, asks_for_room, has_pictures }
+import ./driver { Window, asks_for_room, has_pictures, levels_by_floor }
 import ./sketch { arrow_of, four_ways, puzzle_of, three_paints }
-
-// These have the three sizes of floor.
-const levels_by_floor = [Level.one, :four, :nine]
 
 // These do nothing behind the message.
 const play_keys = [
