@@ -179,3 +179,10 @@ test "a line of nine games in progress drops the one at the back, even for an un
   _ = window.press("5")
   expect tour_line(edit window, 10) == "9:0 9:1 8:1 7:1 6:1 5:1 4:1 3:1 2:1 5:0"
 }
+
+test "a win that I bring back and undo is in progress again, and outlasts ten deals" {
+  var window = Window()
+  _ = window.win()
+  _ = window.press("2pu" + "3".repeat(10))
+  expect tour_line(edit window, 9) == "3:0 3:0 3:0 3:0 3:0 3:0 3:0 3:0 1:3"
+}

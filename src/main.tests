@@ -41,12 +41,13 @@ test "each run starts at level 1, and deals its own puzzles" {
 // Wherever the cube is, at least two of these roll it.
 const arrows = "\x1b[A\x1b[C\x1b[B\x1b[D"
 
+const leave_screen = "\x1b[?1049l"
+
 // Runs the game for a minute, and returns what's on the screen when q is pressed.
 fn last_screen() -> Text {
   Stdin.after(1m, "q")
   expect main() == 0
 
-  leave_screen = "\x1b[?1049l"
   var screen = tui.Pane.new(80, 24, 0)
   _ = screen.push(Stdout.out.cut_bytes(leave_screen).0)
   screen.frame(0).text()
@@ -111,6 +112,17 @@ test "Ctrl-C isn't a success" {
   Terminal.rows = each(24, 8)  // It works behind the message too.
   Stdin.after(1s, "\x03")
   expect main() == 130
+}
+
+test "Ctrl-C and Q put the terminal back while an open route is behind the message" {
+  run_as_written()
+  (key, exit_code) = each(("\x03", 130), ("Q", 0))
+  Stdin.after(1s, "s ")
+  Terminal.after(2s, 30, 8)
+  Signals.after(2s, :winch)
+  Stdin.after(3s, key)
+  expect main() == exit_code and Terminal.mode is :normal
+  expect Stdout.out.contains("Enlarge the window") and Stdout.out.contains(leave_screen)
 }
 
 test "the terminal is put back after SIGTERM" {
