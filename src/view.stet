@@ -1,24 +1,17 @@
 // What the screen shows, and what each key does.
 import extra/term_ui as ui
-import extra/tui { Frame, Key, Run, Style }
+import extra/tui { Frame, Run, Style }
 import ./app { App }
 import ./cube { Direction, Paint }
-import ./deal { Level }
 import ./drawing { Grid, muted, strong }
 import ./floor { Side }
 import ./game { Game, Help }
 import ./hint { Hint }
+import ./keys
 import ./layout { Layout }
 import ./search
 
 const success = Style { color: :green, bold: true }
-
-table arrow_key(direction: Direction) -> Key {
-  :north => :up
-  :east  => :right
-  :south => :down
-  :west  => :left
-}
 
 table arrow_mark(direction: Direction) -> Str {
   :north => "↑"
@@ -42,14 +35,11 @@ pub fn show(edit state: App, window: (Size, Size)) {
 
   // The view runs again for each key, so one right behind a deal is judged by the new puzzle.
   if picture_places(floor_size(state.game), window) is not none {
-    if state.game.is_route_open() {
-      handle_route_keys(edit state.game)
-    } else {
-      handle_play_keys(edit state.game)
-    }
+    keys.handle_puzzle_keys(edit state.game)
   }
 
-  handle_keys(edit state)
+  // These work in a window of any size, so that the player can go to a level that fits.
+  keys.handle_leaving_keys(edit state)
 
   // Where the help has wrapped, its second row has room for Tab, and the row on top may not.
   places = picture_places(floor_size(state.game), window)
@@ -84,50 +74,6 @@ fn picture_places(tiles: (Side, Side), window: (Size, Size)) -> Layout? {
   help_rows = if does_play_help_wrap(columns) { 2 } else { 1 }
   rows_left = try Size.of(rows - fixed_rows - help_rows)
   layout.fit(tiles.0, tiles.1, columns, rows_left)
-}
-
-// These keys work in a window of any size, so that the player can go to a level that fits.
-fn handle_keys(edit state: App) {
-  if is_letter_pressed('n') { state.deal_at(state.level) }
-  if is_letter_pressed('p') { state.bring_back() }
-  if ui.is_pressed(:enter) { state.advance() }
-  for level in Level.all {
-    if ui.is_pressed(:char(Char(u8('0' + level.number())))) { state.deal_at(level) }
-  }
-
-  if is_letter_pressed('q') { ui.quit() }
-}
-
-fn handle_play_keys(edit current: Game) {
-  for direction in Direction.all {
-    if ui.is_pressed(arrow_key(direction)) { current.roll(direction) }
-  }
-
-  if is_undo_pressed() { current.undo() }
-  if is_letter_pressed('r') { current.restart() }
-  if ui.is_pressed(:tab) { current.move_start() }
-  if is_letter_pressed('h') { current.ask_for_hint() }
-  if is_letter_pressed('s') { current.open_route() }
-}
-
-fn handle_route_keys(edit current: Game) {
-  // No key of the route's touches the player's own game.
-  claim current.is_played_as(old current)
-
-  if ui.is_pressed(:char(' ')) { current.step_forward() }
-  if is_undo_pressed() { current.step_back() }
-  if is_letter_pressed('r') { current.open_route() }
-  if is_letter_pressed('s') { current.close_aid() }
-}
-
-// Caps Lock makes no difference.
-fn is_letter_pressed(letter: Char) -> Bool {
-  ui.is_pressed(:char(letter)) or ui.is_pressed(:char(letter.upper_ascii()))
-}
-
-// Some terminals send Backspace as Ctrl-H.
-fn is_undo_pressed() -> Bool {
-  is_letter_pressed('u') or ui.is_pressed(:backspace) or ui.is_pressed(:char('h'), mods: :ctrl)
 }
 
 fn header(state: App) {
