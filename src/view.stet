@@ -2,23 +2,12 @@
 import extra/term_ui as ui
 import extra/tui { Frame, Run, Style }
 import ./app { App }
-import ./cube { Direction, Paint }
 import ./drawing { Grid, muted, strong }
 import ./floor { Side }
-import ./game { Game, Help }
-import ./hint { Hint }
+import ./game { Game }
 import ./keys
 import ./layout { Layout }
-import ./search
-
-const success = Style { color: :green, bold: true }
-
-table arrow_mark(direction: Direction) -> Str {
-  :north => "↑"
-  :east  => "→"
-  :south => "↓"
-  :west  => "←"
-}
+import ./status
 
 // `window` is the terminal's columns and rows right now. `ui.with_size` wouldn't do, as it gives
 // the size that was last drawn, and a key can arrive between a resize and the next drawing.
@@ -51,7 +40,7 @@ pub fn show(edit state: App, window: (Size, Size)) {
   header(state)
   top_help(state, window.0, has_tab: does_tab_work and not is_wrapped)
   pictures(state.game, places)
-  ui.styled_text(status(state.game), wraps: false, align: :center)
+  ui.styled_text(status.line(state.game), wraps: false, align: :center)
   ui.styled_text(help, align: :center)
 }
 
@@ -110,83 +99,6 @@ fn draw_pictures(edit frame: Frame, places: Layout, current: Game) {
 
 fn draw_title(edit frame: Frame, grid: Grid, title: Str) {
   frame.put(grid.left + 1, grid.top - 1, title, strong)
-}
-
-fn status(current: Game) -> List<Run> {
-  match current.aid {
-    :nothing => play_status(current)
-    :hint(advice) => [Run { text: hint_text(advice), style: strong }]
-    :route(step) => [
-      Run { text: "Par route: move {step} of {current.puzzle.par()}", style: strong },
-    ]
-  }
-}
-
-fn hint_text(advice: Hint) -> Text {
-  match advice {
-    :roll(direction, left) => "Hint: roll {arrow_mark(direction)}. {counted(left, "move")} to go."
-    :undo(moves) => "Hint: undo {counted(moves, "move")} to get back on a par route."
-  }
-}
-
-// `with_noun` would write 1,000 where the header has 1000.
-fn counted(number: Int, noun: Str) -> Text {
-  if number == 1 { "1 {noun}" } else { "{number} {noun}s" }
-}
-
-fn play_status(current: Game) -> List<Run> {
-  if current.is_won() { return [Run { text: verdict(current), style: success }] }
-
-  if current.moves.is_empty() {
-    return [Run { text: "The face that lands swaps paint with its tile." }]
-  }
-
-  // A swap has just happened, so the base has what the tile had, and the tile what the base had.
-  lifted = current.board.cube.bottom
-  laid = current.board.floor.paint_at(current.board.spot)
-  wrong = current.board.floor.mismatches(current.puzzle.pattern)
-  swap_report(lifted, laid) + [Run { text: "{wrong.with_noun("tile", "tiles")} to go" }]
-}
-
-fn verdict(finished: Game) -> Text {
-  proved require finished.is_won()
-
-  // A win is called perfect exactly when it had no help, and no route at all is shorter.
-  claim result.starts_with("Perfect!")
-    == (finished.help_at_last_roll == Help {}
-      and search.needs_at_least(
-        finished.puzzle.start, finished.puzzle.pattern, finished.moves.size,
-      ))
-
-  (moves, par, help) = (finished.moves.size, finished.puzzle.par(), finished.help_at_last_roll)
-  solved = "Solved in {counted(moves, "move")}"
-  if help == Help {} {
-    if moves == par { return "Perfect! {solved}, which is par." }
-    return "{solved}, {moves - par} over the par of {par}."
-  }
-
-  score = if moves == par { "which is par" } else { "{moves - par} over par" }
-  if help.was_route_shown { return "{solved}, {score}, route shown." }
-  "{solved}, {score}, with {counted(help.hints, "hint")}."
-}
-
-fn swap_report(lifted: Paint?, laid: Paint?) -> List<Run> {
-  match (lifted, laid) {
-    (some(up), none) => [Run { text: "Lifted " }, swatch(up), Run { text: "   " }]
-    (none, some(down)) => [Run { text: "Laid " }, swatch(down), Run { text: "   " }]
-    (some(up), some(down)) => [
-      Run { text: "Swapped " },
-      swatch(down),
-      Run { text: " for " },
-      swatch(up),
-      Run { text: "   " },
-    ]
-    (none, none) => []
-  }
-}
-
-fn swatch(paint: Paint) -> Run {
-  Run { text: " {drawing.mark(paint)} ", style: drawing.paint_style(paint) }
 }
 
 // This row is there even while it's blank, so naming these keys never takes a row from the
