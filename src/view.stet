@@ -1,13 +1,17 @@
-// What the screen shows, and what each key does.
+// Puts the screen together, and pauses play while the window is too small for the pictures.
 import extra/term_ui as ui
-import extra/tui { Frame, Run, Style }
+import extra/tui { Frame, Style }
 import ./app { App }
 import ./drawing { Grid, muted, strong }
 import ./floor { Side }
 import ./game { Game }
+import ./key_names { KeyNames }
 import ./keys
 import ./layout { Layout }
 import ./status
+
+// The header, the key names under it, and the status line.
+const fixed_rows = 3
 
 // `window` is the terminal's columns and rows right now. `ui.with_size` wouldn't do, as it gives
 // the size that was last drawn, and a key can arrive between a resize and the next drawing.
@@ -30,24 +34,14 @@ pub fn show(edit state: App, window: (Size, Size)) {
   // These work in a window of any size, so that the player can go to a level that fits.
   keys.handle_leaving_keys(edit state)
 
-  // Where the help has wrapped, its second row has room for Tab, and the row on top may not.
   places = picture_places(floor_size(state.game), window)
-  does_tab_work = places is not none and state.game.can_move_start()
-  is_wrapped = does_play_help_wrap(window.0)
-  var help = key_help(state, window.0)
-  if does_tab_work and is_wrapped { help += [Run { text: "  " }] + key_runs([tab_key]) }
-
+  names = KeyNames(state, window.0, has_pictures: places is not none)
   header(state)
-  top_help(state, window.0, has_tab: does_tab_work and not is_wrapped)
+  names.show_top()
   pictures(state.game, places)
   ui.styled_text(status.line(state.game), wraps: false, align: :center)
-  ui.styled_text(help, align: :center)
+  names.show_bottom()
 }
-
-const tab_key = ("Tab", "move start")
-
-// The header, the row of help under it, and the status line.
-const fixed_rows = 3
 
 fn floor_size(current: Game) -> (Side, Side) {
   (current.puzzle.pattern.columns, current.puzzle.pattern.rows)
@@ -57,11 +51,7 @@ fn floor_size(current: Game) -> (Side, Side) {
 // that nothing the player does with a puzzle can make its pictures come or go.
 fn picture_places(tiles: (Side, Side), window: (Size, Size)) -> Layout? {
   (columns, rows) = window
-
-  // No help takes more rows than the one during play, and that wraps at most once in a window
-  // that's wide enough for any pictures.
-  help_rows = if does_play_help_wrap(columns) { 2 } else { 1 }
-  rows_left = try Size.of(rows - fixed_rows - help_rows)
+  rows_left = try Size.of(rows - fixed_rows - key_names.bottom_rows(columns))
   layout.fit(tiles.0, tiles.1, columns, rows_left)
 }
 
@@ -99,64 +89,4 @@ fn draw_pictures(edit frame: Frame, places: Layout, current: Game) {
 
 fn draw_title(edit frame: Frame, grid: Grid, title: Str) {
   frame.put(grid.left + 1, grid.top - 1, title, strong)
-}
-
-// This row is there even while it's blank, so naming these keys never takes a row from the
-// pictures. In the help at the bottom it would, by making that wrap in a narrow window.
-fn top_help(state: App, columns: Size, has_tab: Bool) {
-  var aids = List<(Str, Str)>()
-  if not state.game.is_route_open() {
-    if not state.game.is_won() { aids.push(("h", "hint")) }
-    aids.push(("s", "par route"))
-  }
-
-  if has_tab { aids.push(tab_key) }
-  previous = if state.line.is_empty() { List<Run>() } else { key_runs([("p", "previous puzzle")]) }
-
-  // At 54 columns, all four names and the gap before the last leave no room for margins.
-  runs = key_runs(aids)
-  margin = if has_tab and width_of(runs) + width_of(previous) + 4 > columns { 0 } else { 1 }
-  ui.row(height: :fixed(1), padding: (margin, 0), () => {
-    ui.styled_text(runs, wraps: false)
-    ui.styled_text(previous, wraps: false, align: :right, width: :fill)
-  })
-}
-
-// This is no wider than any other help, so opening the route never takes a row from the pictures.
-fn route_help() -> List<Run> {
-  key_runs([("Space", "forward"), ("u", "back"), ("r", "rewind"), ("s", "my game"), ("q", "quit")])
-}
-
-fn key_help(state: App, columns: Size) -> List<Run> {
-  if state.game.is_route_open() { return route_help() }
-  if not state.game.is_won() { return play_help() }
-
-  // The help is longer on a finished floor. If that made it wrap, it would take a row from the
-  // pictures, which may have none to spare.
-  onward = ("Enter", if state.level.next() == state.level { "next puzzle" } else { "next level" })
-  runs = help_runs(onward, has_levels: true)
-  if width_of(runs) > columns { return help_runs(onward, has_levels: false) }
-  runs
-}
-
-fn play_help() -> List<Run> { help_runs(("←↑↓→", "roll"), has_levels: true) }
-
-fn does_play_help_wrap(columns: Size) -> Bool { width_of(play_help()) > columns }
-
-fn width_of(runs: [Run]) -> Int { runs.sum(run => run.text.char_count()) }
-
-fn help_runs(first_key: (Str, Str), has_levels: Bool) -> List<Run> {
-  keys = [first_key, ("u", "undo"), ("r", "restart"), ("n", "new"), ("1-9", "level"), ("q", "quit")]
-
-  key_runs(keys.filter(((key, _)) => has_levels or key != "1-9"))
-}
-
-fn key_runs(keys: [(Str, Str)]) -> List<Run> {
-  var runs = List<Run>()
-  for (key, action) in keys {
-    if not runs.is_empty() { runs.push(Run { text: "  " }) }
-    runs.append([Run { text: key, style: strong }, Run { text: " {action}", style: muted }])
-  }
-
-  runs
 }
