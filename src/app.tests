@@ -2,7 +2,7 @@
 import ./driver { Window }
 import ./floor { Spot }
 import ./puzzle { Puzzle }
-import ./sketch { arrows_of, puzzle_of }
+import ./sketch { arrows_of, one_paint }
 
 fn painted_tiles(dealt: Puzzle) -> List<List<Spot>> {
   [dealt.start.floor, dealt.pattern].map(tiled => {
@@ -29,7 +29,7 @@ fn tour_line(edit window: Window, presses: Size) -> Text {
 }
 
 test "Enter goes to the next level, but only from a finished floor" {
-  var window = Window.playing(puzzle_of(".r./.../...", 0, 0, "..r/.../..."))
+  var window = Window.playing(one_paint())
   expect window.press("→\r").contains("Level 1   Moves 1")
   expect window.press("↓→↑").contains("Enter next level")
   expect window.press("\r").contains("Level 2   Moves 0")

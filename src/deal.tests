@@ -1,6 +1,6 @@
 import ./model
 
-fn dealt(level: Level, seed: Int) -> Puzzle {
+pub fn dealt_at(level: Level, seed: Int) -> Puzzle {
   var rng = random.new(seed)
   deal(level, none, edit rng)
 }
@@ -13,7 +13,7 @@ test "a puzzle starts with a clean cube on a bare tile, and has its level's size
   seed: Int,
 ) {
   level = each(Level.all)
-  Puzzle { start, pattern, .. } = dealt(level, seed)
+  Puzzle { start, pattern, .. } = dealt_at(level, seed)
   expect start.cube == Cube {} and start.floor.paint_at(start.spot) is none
   expect (pattern.columns, pattern.rows) == (level.columns, level.rows)
   expect paints_on(start.floor) == paints_on(pattern)
@@ -41,12 +41,12 @@ test "at least a third of each level's patterns give a new puzzle, so a deal doe
 }
 
 test "par is what a breadth-first search finds" (seed: Int) {
-  found = dealt(each(Level.one, :two, :three, :four), seed)
+  found = dealt_at(each(Level.one, :two, :three, :four), seed)
   expect model.fewest_moves(found.start, found.pattern, found.par()) == found.par()
 }
 
 test "from every start, par is what a breadth-first search finds" {
-  found = dealt(each(Level.one, :two, :three, :four), each(0..5))
+  found = dealt_at(each(Level.one, :two, :three, :four), each(0..5))
   tiled = found.start.floor
   for spot in tiled.spots().filter(each => tiled.paint_at(each) is none) {
     moved = found.started_at(spot)
@@ -55,8 +55,8 @@ test "from every start, par is what a breadth-first search finds" {
 }
 
 test "the same seed deals the same puzzle, and other seeds deal others" {
-  expect dealt(:five, 1).start == dealt(:five, 1).start
-  expect Set.of(range_of(20).map(seed => dealt(:five, seed).start)).size == 20
+  expect dealt_at(:five, 1).start == dealt_at(:five, 1).start
+  expect Set.of(range_of(20).map(seed => dealt_at(:five, seed).start)).size == 20
 }
 
 fn range_of(count: Size) -> List<Int> { List.filled_by(count, at => at) }

@@ -1,15 +1,13 @@
 import ./cube { Cube }
-import ./sketch { board_of, floor_of }
+import ./sketch { five_starts, one_paint, puzzle_of }
 
-fn played(start: Board, pattern: Str, route: [Direction]) -> Game {
-  var current = Game(Puzzle.solved_within(start, floor_of(pattern), 9) else panic("no solution"))
+fn played(take chosen: Puzzle, route: [Direction]) -> Game {
+  var current = Game(chosen)
   for direction in route { current.roll(direction) }
   current
 }
 
-fn moving_red(route: [Direction]) -> Game {
-  played(board_of(".r./.../...", 0, 0), "..r/.../...", route)
-}
+fn moving_red(route: [Direction]) -> Game { played(one_paint(), route) }
 
 test "the shortest route wins in par" {
   expect not moving_red([:east, :south, :east]).is_won()
@@ -23,9 +21,9 @@ test "a longer route wins too" {
 }
 
 test "it doesn't matter where the cube ends, or what it carries" {
-  start = board_of("r.r/.../...", 1, 0)
-  west_first = played(start, ".../.../...", [:west, :east, :east])
-  east_first = played(start, ".../.../...", [:east, :west, :west])
+  two_to_lift = puzzle_of("r.r/.../...", 1, 0, ".../.../...")
+  west_first = played(two_to_lift, [:west, :east, :east])
+  east_first = played(two_to_lift, [:east, :west, :west])
   expect west_first.is_won() and east_first.is_won()
   expect west_first.board.spot != east_first.board.spot and west_first.board.cube != Cube {}
 }
@@ -40,11 +38,11 @@ test "a finished floor can't be rolled on, but its last move can be undone" {
 }
 
 test "the start moves through the bare tiles in reading order, and comes around" {
-  var current = played(board_of(".r./.rr/..r", 1, 2), "..r/.rr/..r", [])
+  var current = Game(five_starts())
   dealt = current
   for (column, row) in [(0, 0), (2, 0), (0, 1), (0, 2), (1, 2)] {
     current.move_start()
-    expect current == played(board_of(".r./.rr/..r", column, row), "..r/.rr/..r", [])
+    expect current == Game(puzzle_of(".r./.rr/..r", column, row, "..r/.rr/..r"))
   }
 
   expect current == dealt
@@ -57,7 +55,7 @@ test "the start stays once a move has been made, even if the cube has rolled bac
 }
 
 test "on the only bare tile the cube stays, and so does a hint" {
-  var current = played(board_of(".r/rr", 0, 0), "../rr", [])
+  var current = Game(puzzle_of(".r/rr", 0, 0, "../rr"))
   current.ask_for_hint()
   before = current
   current.move_start()

@@ -1,25 +1,10 @@
-import random
-import ./deal { Level }
+import ./deal { Level, dealt_at }
 import ./game { Game }
 import ./model
-import ./sketch { board_of, floor_of }
-
-fn route_of(arrows: Str) -> List<Direction> {
-  arrows.char_list().map(arrow => match arrow {
-    '←' => Direction.west
-    '↑' => :north
-    '↓' => :south
-    else => :east
-  })
-}
+import ./sketch { four_ways, puzzle_of, route_of }
 
 fn par_routes(dealt: Puzzle) -> List<List<Direction>> {
   model.winning_routes(model.model_of(dealt.start), model.grid_of(dealt.pattern), dealt.par())
-}
-
-fn four_ways() -> Puzzle {
-  Puzzle.solved_within(board_of("..r/r../..r", 1, 2), floor_of("..r/.r./..r"), 9)
-    else panic("no solution")
 }
 
 test "a hint keeps to any par route, and names the first arrow that does" {
@@ -37,11 +22,6 @@ test "a hint keeps to any par route, and names the first arrow that does" {
     ("←↑↑→→←←", :undo(3)),
   )
   expect after(four_ways(), route_of(moves)) == expected
-}
-
-fn dealt_at(level: Level, seed: Int) -> Puzzle {
-  var rng = random.new(seed)
-  deal.deal(level, none, edit rng)
 }
 
 // Random moves soon leave every par route, so these start along one.
@@ -83,9 +63,7 @@ test "doing as each hint says wins in par, at every level" (seed: Int, walk: Lis
 
 test "so it does from the start with the highest par in 15,000 deals" {
   set_time_limit(120s)
-  start = board_of(".rb./by../ybb./.r..", 0, 3)
-  var played =
-    Game(Puzzle.solved_within(start, floor_of("..../..../ybby/brrb"), 22) else panic("no solution"))
+  var played = Game(puzzle_of(".rb./by../ybb./.r..", 0, 3, "..../..../ybby/brrb"))
   expect played.puzzle.par() == 22
   played.roll(each(:north, :east))
   expect_hints_to_win_in_par(edit played)

@@ -1,8 +1,8 @@
 import ./driver { Window }
-import ./sketch { puzzle_of, three_paints }
+import ./sketch { one_paint, three_paints }
 
 test "each arrow rolls the cube its own way" {
-  var window = Window.playing(puzzle_of(".r./.../...", 0, 0, "..r/.../..."))
+  var window = Window.playing(one_paint())
   _ = window.press("↓→←↑")
   expect window.state.game.moves == [:south, :east, :west, :north]
 }

@@ -1,9 +1,4 @@
-import ./sketch { board_of, floor_of }
-
-// The cube starts in this column of the top row.
-fn puzzle_of(start: Str, pattern: Str, column: Int = 1) -> Puzzle {
-  Puzzle.solved_within(board_of(start, column, 0), floor_of(pattern), 19) else panic("no solution")
-}
+import ./sketch { puzzle_of }
 
 test "two puzzles are alike if one renaming fits both the floor and the pattern" {
   (start, pattern, is_alike) = each(
@@ -17,7 +12,7 @@ test "two puzzles are alike if one renaming fits both the floor and the pattern"
     ("r.../.b../.rb.", "r.r./..../b.b.", false),  // The floor is wider.
   )
 
-  first = puzzle_of("r../.b./.rb", "r.r/.../b.b")
-  second = puzzle_of(start, pattern, column: each(1, 2))
+  first = puzzle_of("r../.b./.rb", 1, 0, "r.r/.../b.b")
+  second = puzzle_of(start, each(1, 2), 0, pattern)
   expect first.is_like(second) == is_alike and second.is_like(first) == is_alike
 }

@@ -1,7 +1,7 @@
 // Windows of every size: when the pictures show, and which keys work while they don't.
 import ./deal { Level }
 import ./driver { Window, asks_for_room, has_pictures, levels_by_floor }
-import ./sketch { arrow_of, four_ways, puzzle_of, three_paints }
+import ./sketch { arrow_of, four_ways, one_paint, three_paints }
 
 // These do nothing behind the message.
 const play_keys = [
@@ -43,7 +43,7 @@ type Burst { size: u8, keys: List<u8> } where keys.size <= 12
 type Bursts = List<Burst> where it.size <= 8
 
 test "a window that's too small says so, and the game is still there afterward" {
-  var window = Window.playing(puzzle_of(".r./.../...", 0, 0, "..r/.../..."))
+  var window = Window.playing(one_paint())
   _ = window.press("→")
   window.resize((30, 8))
   expect window.text().contains("Enlarge the window")

@@ -37,6 +37,9 @@ pub fn puzzle_of(start: Str, column: Int, row: Int, pattern: Str) -> Puzzle {
 }
 
 // Par is 4, by →↓→↑.
+pub fn one_paint() -> Puzzle { puzzle_of(".r./.../...", 0, 0, "..r/.../...") }
+
+// The same, with two more paints that are in place already.
 pub fn three_paints() -> Puzzle { puzzle_of(".r./b../..y", 0, 0, "..r/b../..y") }
 
 // Par is 5, by ←↑↑→↓, ←↑↓→↑, ↑←↑→↓ or ↑←↓→↑.
@@ -59,4 +62,8 @@ pub fn arrows_of(route: [Direction]) -> Text {
 pub fn direction_of(arrow: Str) -> Direction {
   Direction.all.first_where(direction => arrow_of(direction) == arrow)
     else panic("{arrow} is no arrow")
+}
+
+pub fn route_of(arrows: Str) -> List<Direction> {
+  arrows.char_list().map(arrow => direction_of("{arrow}"))
 }
