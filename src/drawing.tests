@@ -36,7 +36,7 @@ test "the cube shows its top and its sides, and doesn't hide its tile's paint" {
     """
 }
 
-test "so it does on the smallest tiles" {
+test "on the smallest tiles, the cube still shows its top, its sides and its tile's paint" {
   shown = board_of("../b.", 0, 1, Cube { top: :red, south: :red, east: :yellow })
   expect picture(
     (edit frame) => draw_board(edit frame, Grid { tile_width: 7, tile_height: 1 }, shown)
@@ -122,7 +122,7 @@ const assorted_cubes = [
   Cube { top: :yellow, east: :red, south: :blue, west: :red, bottom: :blue },
 ]
 
-test "so it is on larger tiles, whatever paint it stands on" {
+test "on larger tiles of any paint, a cube is drawn where it stands, with the faces that it has" {
   tile_height = each(3, 4, 5, 6, 7, 12)
   tiles = "xxxx/xxxx/xxxx/xxxx".replace("x", each(".", "r", "b", "y"))
   for column in 0..4 {

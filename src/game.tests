@@ -20,7 +20,7 @@ test "a longer route wins too" {
   expect won.is_won() and won.moves.size == 6
 }
 
-test "it doesn't matter where the cube ends, or what it carries" {
+test "a route wins wherever the cube ends, and whatever it carries" {
   two_to_lift = puzzle_of("r.r/.../...", 1, 0, ".../.../...")
   west_first = played(two_to_lift, [:west, :east, :east])
   east_first = played(two_to_lift, [:east, :west, :west])

@@ -61,7 +61,7 @@ test "doing as each hint says wins in par, at every level" (seed: Int, walk: Lis
   expect_hints_to_win_in_par(edit played)
 }
 
-test "so it does from the start with the highest par in 15,000 deals" {
+test "the hints win in par from the start with the highest par in 15,000 deals" {
   set_time_limit(120s)
   var played = Game(puzzle_of(".rb./by../ybb./.r..", 0, 3, "..../..../ybby/brrb"))
   expect played.puzzle.par() == 22

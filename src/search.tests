@@ -36,7 +36,7 @@ test "the search agrees with a breadth-first one" (faces: Cube, walk: Walk) {
   expect played.tiles == model.grid_of(end.floor)
 }
 
-test "of several shortest routes, it takes the first of ← ↑ ↓ → at each move" (walk: Walk) {
+test "of several shortest routes, the search takes the first of ← ↑ ↓ → at each move" (walk: Walk) {
   start = board_of(each("r.r/.../r.r", "rb./..y/r.."), 1, 1)
   var end = start
   for direction in walk { end = end.rolled(direction) else end }
