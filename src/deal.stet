@@ -2,9 +2,10 @@
 // fair: this module only proposes floors, and the search accepts one and sets its par.
 import random { Rng }
 import ./board { Board }
-import ./cube { Cube, Direction, Paint, Renaming }
+import ./cube { Cube, Direction, Paint }
 import ./floor { Floor, Side, Spot }
 import ./puzzle { Puzzle }
+import ./renaming { Renaming }
 
 // The search takes exponential time. Much past this par, a deal would seem to hang, and so would
 // giving up on one.

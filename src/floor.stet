@@ -1,5 +1,6 @@
 // A small tiled floor. The pattern that a player has to match is a Floor too.
-import ./cube { Direction, Paint, Renaming, one_if }
+import ./cube { Direction, Paint, one_if }
+import ./renaming { Renaming }
 
 const max_side = 4
 const max_tiles = max_side * max_side

@@ -1,9 +1,10 @@
 // A puzzle with its par. The fields are read-only, so the only way to get one is through the
 // search.
 import ./board { Board }
-import ./cube { Direction, Renaming }
+import ./cube { Direction }
 import ./floor { Floor, Spot }
 import ./search
+import ./renaming { Renaming, renamings }
 
 pub type Puzzle {
   pub readonly start: Board,
@@ -75,7 +76,7 @@ pub fn Puzzle.is_like(self, other: Puzzle) -> Bool {
       and @pattern == other.pattern.renamed(renaming)
   }
 
-  cube.renamings.any(renaming => {
+  renamings.any(renaming => {
     @start.floor == other.start.floor.renamed(renaming)
       and @pattern == other.pattern.renamed(renaming)
   })
