@@ -4,6 +4,7 @@ import ./board { Board }
 import ./cube { Direction }
 import ./floor { Floor, Spot }
 import ./search
+import ./walk
 import ./renaming { Renaming, renamings }
 
 pub type Puzzle {
@@ -61,12 +62,12 @@ pub proof fn can_win_from(dealt: Puzzle, spot: Spot) {
     found is not none
   }
 
-  walk = board.tidy_walk(dealt.start.floor, spot, dealt.start.spot, false)
-  board.tidy_walk_leaves_paint(dealt.start.floor, spot, dealt.start.spot, false)
-  board.in_two_legs(start, walk, dealt.solution)
+  way_back = walk.tidy_walk(dealt.start.floor, spot, dealt.start.spot, false)
+  walk.tidy_walk_leaves_paint(dealt.start.floor, spot, dealt.start.spot, false)
+  board.in_two_legs(start, way_back, dealt.solution)
 
   // Walking back to the old start, and then playing its solution, wins.
-  prove start.is_won_by(walk + dealt.solution, dealt.pattern)
+  prove start.is_won_by(way_back + dealt.solution, dealt.pattern)
 }
 
 // Whether they're the same puzzle, apart from where the cube starts and which paint is which.
