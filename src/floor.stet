@@ -155,7 +155,7 @@ pub proof fn floors_that_look_alike_are_equal(a: Floor, b: Floor) {
 
 // Counts the tiles that don't match the pattern.
 pub fn Floor.mismatches(self, pattern: Floor) -> Int {
-  claim result == @distance(pattern)
+  claim result == differences(@tiles, pattern.tiles, max_tiles)
 
   var count = 0
   for at in 0..max_tiles {
@@ -163,10 +163,6 @@ pub fn Floor.mismatches(self, pattern: Floor) -> Int {
   }
 
   count
-}
-
-pub spec fn Floor.distance(self, other: Floor) -> Int {
-  differences(@tiles, other.tiles, max_tiles)
 }
 
 // Counts the positions before `end` at which two lists differ.
