@@ -41,8 +41,7 @@ pub spec fn Level.is_met_by(self, dealt: Puzzle) -> Bool {
 
 // The cube is clean and on a bare tile, and the floor has just the paints that the pattern needs.
 spec fn is_fresh_start(start: Board, pattern: Floor) -> Bool {
-  start.cube == Cube {}
-    and start.floor.paint_at(start.spot) is none
+  start.is_clean_start()
     and (start.floor.columns, start.floor.rows) == (pattern.columns, pattern.rows)
     and every paint: Paint { start.floor.amount(paint) == pattern.amount(paint) }
 }

@@ -68,6 +68,9 @@ pub fn Game.new(take dealt: Puzzle) -> Game {
   Game { board: dealt.start, puzzle: dealt, moves: [] }
 }
 
+// A new game of this puzzle, in which the help that the player has had still counts.
+fn begun_again(take dealt: Puzzle, help: Help) -> Game { Game { ..Game.new(dealt), help } }
+
 pub fn Game.is_won(self) -> Bool {
   // Any route that makes the pattern wins, and no win is under par.
   claim result == @puzzle.start.is_won_by(@moves, @puzzle.pattern)
@@ -122,7 +125,7 @@ pub fn Game.restart(edit self) {
 
   // With no move to take back, a hint stays.
   if @moves.is_empty() { return }
-  self = Game { ..Game.new(@puzzle), help: @help }
+  self = begun_again(@puzzle, @help)
 }
 
 pub fn Game.can_move_start(self) -> Bool { @moves.is_empty() and not @is_route_open() }
@@ -144,7 +147,7 @@ pub fn Game.move_start(edit self) {
   if not @can_move_start() { return }
   spot = @board.floor.next_bare(@board.spot)
   if spot == @board.spot { return }
-  self = Game { ..Game.new(@puzzle.started_at(spot)), help: @help }
+  self = begun_again(@puzzle.started_at(spot), @help)
 }
 
 // Does nothing while a hint or the route is showing, or once the puzzle is won.
