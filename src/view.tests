@@ -29,3 +29,15 @@ test "the screen has the floor, the pattern and the unfolded cube" {
              ←↑↓→ roll  u undo  r restart  n new  1-9 level  q quit
     """
 }
+
+test "the first game in README.md goes as it says, whatever the deal" (seed: Int) {
+  var window = Window(seed)
+  for _ in 0..4 {
+    advice = window.status_after("h")
+    ["Hint:", "roll", arrow, ..] = advice.words().list() else panic("there's no arrow in {advice}")
+    _ = window.press(arrow.trim_suffix("."))
+  }
+
+  expect window.status_after("") == "Solved in 4 moves, which is par, with 4 hints."
+  expect window.press("\r").contains("Level 2   Moves 0")
+}
