@@ -70,7 +70,7 @@ fn pictures(current: Game, places: Layout?) {
   } else {
     ui.spacer()
 
-    // This floats over the screen, since the header and the help may have left no room for it.
+    // This floats over the screen, since the header and the key names may have left it no room.
     ui.overlay(:center, width: :fill, () => {
       ui.text("Enlarge the window to play.", style: strong, align: :center)
     })
