@@ -94,8 +94,8 @@ A terminal sends some keys, such as the arrows, as several bytes. If those arriv
 - **Dealing.** A new puzzle has its level's size and par, a symmetric pattern, and just that pattern's paints on its floor. It's never the one that it replaces, even in other paints.
 - **Tab.** It moves the start to the next bare tile, only while Moves is 0. It changes no paint, and is neither a move nor help.
 - **The line.** It keeps and drops puzzles as described above, and p never loses, repeats or changes one.
-- **Help.** The route wins in par, and so does following the hints, with the fewest undos. Help is counted as described above, and never changes your floor, cube or moves.
-- **The window.** The pictures get places that don't overlap, inside the space left for them. Without such places you can't move the cube or get help. Working out that space is only tested.
+- **Help.** The route wins in par, and so does following the hints, with the fewest undos. Each hint is counted once, and the route from its first step. Neither changes your floor, cube or moves.
+- **The window.** The pictures get places that don't overlap, inside the space left for them. Without such places you can't roll, undo, restart, move the start or get help. Working out that space, and finding places whenever the pictures fit, are only tested.
 
 ## What's only tested
 `stet test --thorough --scripts` tests the rest.
